@@ -1,0 +1,130 @@
+// An egg in a cave, through the ten days until it hatches. Each day it's rolled a little way, and
+// then it rests for the night.
+import ./cave { Cave, Heat, Night, Place }
+import ./organs { Calendar, Organ, heat_on_side_during }
+import ./pose { Direction, Pose }
+
+pub const days_to_hatch = 10
+pub const rolls_a_day = 4
+
+pub type Refusal = rock | lava | out_of_rolls | ready_to_hatch
+
+pub type Egg {
+  pub readonly cave: Cave,
+  pub readonly calendar: Calendar,
+  pub readonly place: Place,
+  pub readonly pose: Pose = Pose(),
+  // The way that the egg has come today, and the ways that it came on earlier days.
+  pub readonly trail: List<Direction> = [],
+  pub readonly earlier_trails: List<List<Direction>> = [],
+  pub readonly nights: List<Night> = [],
+}
+  claim @cave.at(@place) != :lava and @cave.at(@place) != :rock
+  claim @trail.size <= rolls_a_day
+  claim @nights.size <= days_to_hatch
+
+pub fn Egg.new(cave: Cave, calendar: Calendar) -> Egg { Egg { cave, calendar, place: cave.start } }
+
+pub fn Egg.day(self) -> Int { @nights.size + 1 }
+
+pub fn Egg.is_ready(self) -> Bool { @nights.size == days_to_hatch }
+
+pub fn Egg.rolls_left(self) -> Int {
+  if @is_ready() { 0 } else { rolls_a_day - @trail.size }
+}
+
+pub fn Egg.is_forming(self, organ: Organ) -> Bool { @calendar.of(organ).has(@day()) }
+
+pub fn Egg.is_way_back(self, direction: Direction) -> Bool { @trail.last() == direction.opposite() }
+
+pub fn Egg.refusal(self, direction: Direction) -> Refusal? {
+  if @is_ready() { return :ready_to_hatch }
+  match @cave.at(@place.next(direction)) {
+    :rock => :rock
+    :lava => :lava
+    else => if @rolls_left() > 0 or @is_way_back(direction) { none } else { :out_of_rolls }
+  }
+}
+
+// Rolling back along today's trail gives the roll back, so that trying a route costs nothing.
+pub fn Egg.roll(edit self, direction: Direction) {
+  claim succeeds == ((old self).refusal(direction) is none)
+  claim if fails { identical(self, old self) }
+  claim if succeeds { @pose == (old @pose).rolled(direction) }
+  claim if succeeds { @place == (old @place).next(direction) }
+
+  // Passing over a vent warms nothing.
+  claim @nights == old @nights and @calendar == old @calendar
+
+  if @refusal(direction) is some(refusal) { fail refusal }
+  if @is_way_back(direction) { _ = @trail.pop() } else { @trail.push(direction) }
+  @place = @place.next(direction)
+  @pose = @pose.rolled(direction)
+}
+
+pub fn Egg.rolled(self, direction: Direction) -> Egg? {
+  var egg = self
+  egg.roll(direction) catch _ { return none }
+  egg
+}
+
+// The egg is never stranded: any roll can be rolled back, even the last one of the day.
+pub proof fn any_roll_can_be_rolled_back(egg: Egg, direction: Direction) {
+  claim if egg.rolled(direction) is some(there) {
+    there.rolled(direction.opposite()) is some(back)
+      and back.pose == egg.pose
+      and back.place == egg.place
+  }
+}
+
+// The night that the egg will have if it's left where it is.
+pub fn Egg.tonight(self) -> Night { @cave.night(@day(), @place, @pose) }
+
+pub fn Egg.intake_tonight(self, organ: Organ) -> Heat {
+  organ.intake(@calendar.of(organ), @day(), @tonight())
+}
+
+// All the heat that has gone into an organ so far.
+pub fn Egg.heat(self, organ: Organ) -> Int {
+  claim result == heat_on_side_during(organ.side, @calendar.of(organ), @nights)
+
+  organ.total_intake(@calendar.of(organ), @nights)
+}
+
+pub fn Egg.rest(edit self) {
+  claim fails == (old self).is_ready()
+  claim if fails { identical(self, old self) }
+  claim @place == old @place and @pose == old @pose
+
+  // Each organ gets just what was forecast.
+  claim if succeeds {
+    every organ: Organ {
+      @heat(organ) == (old self).heat(organ) + (old self).intake_tonight(organ)
+    }
+  }
+
+  // An organ that's finished can't be spoiled, and one that hasn't begun can't be hurried.
+  claim every organ: Organ {
+    (old self).is_forming(organ) or @heat(organ) == (old self).heat(organ)
+  }
+
+  if @is_ready() { fail Refusal.ready_to_hatch }
+  @nights.push(@tonight())
+  @earlier_trails.push(replace(edit @trail, []))
+}
+
+// Returns the fewest rolls that bring the egg to a place today. They may begin by going back.
+pub fn Egg.route_to(self, goal: Place) -> List<Direction>? {
+  var queue = Deque<(Egg, List<Direction>)>(), seen = Set<List<Direction>>()
+  queue.push_back((self, []))
+  while queue.pop_front() is some((egg, route)) {
+    if egg.place == goal { return route }
+    seen.add(egg.trail)
+    for direction in Direction.all {
+      next = egg.rolled(direction) else continue
+      if not seen.has(next.trail) { queue.push_back((next, route + [direction])) }
+    }
+  }
+
+  none
+}
