@@ -1,0 +1,30 @@
+import ./handling
+
+table solution(nest: Nest) -> Str {
+  :hollow  => "-E--NN--SEE---ES-WS-"
+  :ledge   => "-SE----SEE-EENN-WSEN---"
+  :pools   => "--E-NWW-WW----E--"
+  :narrows => "-SENE-E----EES-EN-WSSE--"
+  :geysers => "SENE-SWSE-WNEN---WS-E-WWWS-EEE-WWW-"
+  :caldera => "ESE-SEE--ESWN-WWN---SWNE--SEE-"
+}
+
+fn wishes_granted_by(nest: Nest, moves: Str) -> Int {
+  egg = handling.replay(nest, moves) else panic("a move was refused")
+  expect egg.is_ready()
+  nest.wishes_granted(Body.inside(egg))
+}
+
+test "in every nest, one dragon can grant all three wishes" {
+  nest = each(Nest.all)
+  expect wishes_granted_by(nest, solution(nest)) == 3
+}
+
+test "an egg that's never turned grants no wish but the one for white scales" {
+  expect Nest.all.map(nest => wishes_granted_by(nest, "----------")) == [0, 0, 1, 0, 0, 0]
+}
+
+test "a wish reads as English" {
+  expect Nest.ledge.wishes().map(wish => wish.label())
+    == ["an enormous left wing", "red scales", "an enormous tail"]
+}
