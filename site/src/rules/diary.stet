@@ -1,0 +1,118 @@
+// The hatchling's diary, in which it explains its body from the nights that it had in the egg.
+import ./body { Body, Build, adjective }
+import ./cave { Night }
+import ./egg { Egg }
+import ./handling
+import ./organs { Days, Organ }
+
+// Joins words as in "1, 2 and 3".
+pub fn listed(words: [Text]) -> Text {
+  last = words.last() else return ""
+  if words.size == 1 { last } else { "{words[..words.size - 1].join(", ")} and {last}" }
+}
+
+// One night's heat on one side.
+type Warming { night: Int, heat: Int, is_from_below: Bool }
+
+fn warmings(egg: Egg, organ: Organ) -> List<Warming> {
+  var found = List<Warming>()
+  for i, night in egg.nights {
+    heat = night.heat_on(organ.side)
+    is_from_below = night.pose.down() == organ.side
+    if heat > 0 { found.push(Warming { night: i + 1, heat, is_from_below }) }
+  }
+
+  found
+}
+
+fn on_nights(some_warmings: [Warming]) -> Text {
+  numbers = listed(some_warmings.map(warming => "{warming.night}"))
+  if some_warmings.size == 1 { "on night {numbers}" } else { "on nights {numbers}" }
+}
+
+fn sources(taken: [Warming]) -> Text {
+  var parts = List<Text>()
+  for (source, is_from_below) in [("a vent", true), ("the lava", false)] {
+    share = taken.filter(warming => warming.is_from_below == is_from_below)
+    heat = share.sum(warming => warming.heat)
+    if heat > 0 { parts.push("{heat} heat from {source} {on_nights(share)}") }
+  }
+
+  if parts.is_empty() { "no heat at all" } else { parts.join(", and ") }
+}
+
+pub fn verdict(body: Body, organ: Organ) -> Text {
+  verb = if organ.is_plural { "are" } else { "is" }
+  "My {organ.noun} {verb} {adjective(organ, body.grade(organ))}."
+}
+
+// Why an organ turned out as it did, and what heat was wasted on its side.
+pub fn explanation(egg: Egg, organ: Organ) -> Text {
+  days = egg.calendar.of(organ)
+  all = warmings(egg, organ)
+  taken = all.filter(warming => days.has(warming.night))
+  early = all.filter(warming => warming.night < days.first)
+  late = all.filter(warming => warming.night > days.last)
+
+  var text =
+    "On days {days.first} to {days.last}, my egg's {organ.side.label} got {sources(taken)}."
+  if not early.is_empty() { text += " The heat {on_nights(early)} came too early." }
+  if not late.is_empty() { text += " The heat {on_nights(late)} came too late." }
+  text
+}
+
+// What happened on a night that has passed.
+pub fn entry(egg: Egg, number: Int) -> Text {
+  night = egg.nights[number - 1]
+  grown = Organ.all.filter_map(organ => growth(organ, egg.calendar.of(organ), number, night))
+  outcome = if grown.is_empty() { "Nothing grew." } else { "My {grown.join(", and my ")}." }
+  bed = if night.from_below == 0 { "on cold stone" } else { "over a vent" }
+  beside = if night.lava.is_empty() { "" } else { ", beside the lava" }
+  "I slept with my {Organ.on(night.pose.down()).noun} {bed}{beside}. {outcome}"
+}
+
+fn growth(organ: Organ, days: Days, number: Int, night: Night) -> Text? {
+  heat = organ.intake(days, number, night)
+  if heat > 0 { "{organ.noun} took {heat} heat" } else { none }
+}
+
+pub table decision(build: Build) -> Str {
+  :wingless     => "I looked for my wings, and found two buttons. Never mind. I have excellent feet, so I'll walk."
+  :one_winged   => "I have one little wing and one rumor of a wing. The ground is nearer anyway, so I'll walk."
+  :lopsided     => "One wing is far bigger than the other. I flapped once and spun like a top, so I'll walk."
+  :uneven       => "My wings don't quite match, and flapping sends me sideways. If I hold them still, I can glide."
+  :short_winged => "My wings match, but they're too small to lift me. They can slow a fall, so I'll glide."
+  :rudderless   => "I have fine wings, and no tail to steer them by. I'll glide, in very straight lines."
+  :top_heavy    => "My wings could lift me, but not me and these horns. I'll glide, and look splendid."
+  :airworthy    => "My wings match, they can lift me, and I have a tail to steer by. Of course I'll fly!"
+}
+
+const name_starts: List<Text> = [
+  "Cin", "Bram", "Sol", "Pum", "Tuf", "Ig", "Mag", "Ob", "Fen", "Scor", "Ash",
+]
+
+const name_ends: List<Text> = ["der", "wick", "ble", "ra", "kin", "let", "nis"]
+
+// The same handling always gives the same name, so a friend who follows a link meets the same
+// dragon.
+pub fn name(egg: Egg) -> Text {
+  var hash = 0
+  for byte in handling.write(egg).bytes { hash = (hash * 31 + byte) % 100_003 }
+  "{name_starts[hash % name_starts.size]}{name_ends[hash % name_ends.size]} the {epithet(Body.inside(egg))}"
+}
+
+fn epithet(body: Body) -> Str {
+  if body.build() == :lopsided { return "Lopsided" }
+  match Organ.all.first_where(organ => body.grade(organ) == :enormous) {
+    some(:horns) => "Well-Horned"
+    some(:left_wing | :right_wing) => "Wide"
+    some(:fire) => "Scorching"
+    some(:scales) => "Golden"
+    some(:tail) => "Long"
+    none => match body.gait() {
+      :fly => "Swift"
+      :glide => "Drifting"
+      :walk => "Sure-Footed"
+    }
+  }
+}
