@@ -1,26 +1,19 @@
-import browser
-import ./art/paint
-import ./art/terrain
-import ./rules/nests { Nest }
-
-fn animate(canvas: HTMLCanvasElement) {
-  context = canvas.get_context("2d") else return
-  egg = Nest.hollow.new_egg()
-  loop {
-    now = await Window.next_frame()
-    paint.fit_to_canvas(context)
-    terrain.draw(context, egg.cave, egg.day(), now / 1000.0)
-  }
-}
+import widgets/tooltips { Tooltips }
+import ./keys
+import ./views/nursery { Nursery }
+import ./views/stage { Stage }
 
 view Page() {
-  <main class="dark">
-    <canvas
-      width="960"
-      height="720"
-      role="img"
-      aria-label="The cave"
-      on.mount={await animate(element)}
-    ></canvas>
-  </main>
+  <div class="page dark" on.keydown={keys.press(event)}>
+    <header class="masthead">
+      <h1>"Turning the Dragon Egg"</h1>
+    </header>
+    <main>
+      <div class="stage">
+        <Stage/>
+      </div>
+      <Nursery/>
+    </main>
+    <Tooltips delay={700ms}/>
+  </div>
 }

@@ -1,8 +1,68 @@
-import test_tabs { css, open_tab, wait }
+import test_tabs { css, wait }
+import ./art/shapes { at }
+import ./player { color_at, hex_at, open_cave, picture, play, text_of, tile }
 
-test "lava glows where the map has it" with test_tabs {
-  tab = open_tab("/")
-  wait(100ms)
-  expect tab.color_at(css("canvas"), 852.0, 626.0).r > 200
-  expect tab.color_at(css("canvas"), 108.0, 402.0).r < 100
+with test_tabs
+
+test "lava glows where the map has it" {
+  tab = open_cave()
+  wait(500ms)
+  expect color_at(tab, tile(7, 5)).r > 150 and color_at(tab, tile(1, 3)).r < 100
+}
+
+test "a roll turns the egg, and rolling back restores it and the roll" {
+  tab = open_cave()
+  tab.click("Roll east")
+  tab.click("Roll north")
+  expect picture(tab).ends_with("column 4, row 2, with its horns underneath.")
+  expect text_of(tab, ".rolls") == "2 rolls left"
+  play(tab, "SW")
+  expect picture(tab).ends_with("column 3, row 3, with its scales underneath.")
+  expect text_of(tab, ".rolls") == "4 rolls left" and tab.is_disabled("Undo")
+}
+
+test "the shell, the badges and the compass show which way the egg lies" {
+  tab = open_cave()
+  play(tab, "EE")
+  wait(1500ms)
+
+  // The green scales are on top now. The blue left wing faces west, and the violet right one east.
+  top = color_at(tab, tile(5, 3) + at(0.0, -14.0))
+  expect top.g > top.r + 50 and top.g > top.b + 20
+  expect hex_at(tab, tile(4, 3) + at(-38.0, -21.0)) == "62c0f7"
+  expect hex_at(tab, tile(6, 3) + at(-38.0, -21.0)) == "b795ff"
+  expect tab.attribute("Roll west", "data-tip") == "Puts the left wing underneath"
+  expect tab.attribute(css(".underneath"), "aria-label") == "Fire gland underneath"
+}
+
+test "the forecast tells cold, wasted heat and growth apart" {
+  tab = open_cave()
+  expect text_of(tab, ".forecast").starts_with("It's cold here.")
+  play(tab, "NW")
+  expect text_of(tab, ".forecast")
+    == "It's warm here, but today isn't a growth day for the right wing."
+  play(tab, "ESE")
+  expect text_of(tab, ".forecast") == "Tonight: 3 heat for the left wing."
+}
+
+test "a refused roll says why, and leaves the egg where it was" {
+  tab = open_cave()
+  play(tab, "SSS")
+  expect text_of(tab, ".forecast") == "There's rock in the way."
+  play(tab, "EEE")
+  expect text_of(tab, ".forecast").contains("lava")
+  play(tab, "N")
+  expect text_of(tab, ".forecast").starts_with("That's too far for today.")
+  expect picture(tab).contains("column 5, row 5")
+}
+
+test "Undo takes back a night, and then the roll before it" {
+  tab = open_cave()
+  play(tab, "E")
+  tab.click("Rest for the night")
+  expect text_of(tab, ".panel > header > *") == "Day 2 of 10 | 4 rolls left"
+  tab.click("Undo")
+  expect text_of(tab, ".panel > header > *") == "Day 1 of 10 | 3 rolls left"
+  tab.press("z")
+  expect picture(tab).contains("column 3, row 3")
 }

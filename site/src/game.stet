@@ -1,0 +1,39 @@
+// The egg that's being raised, and all that the player can do to it.
+import ./motion
+import ./rules/egg { Refusal }
+import ./rules/handling
+import ./rules/nests { Nest }
+import ./rules/pose { Direction }
+
+pub var nest = Nest.hollow
+pub var egg = Nest.hollow.new_egg()
+
+// Why the latest move was refused, if it was.
+pub var refusal: Refusal? = none
+
+pub live is_untouched = handling.write(@egg).is_empty()
+
+pub fn roll(direction: Direction) {
+  @egg.roll(direction) catch reason {
+    @refusal = reason
+    return
+  }
+
+  motion.show_roll(direction)
+  finish_move()
+}
+
+pub fn rest() {
+  @egg.rest() catch _ { return }
+  finish_move()
+}
+
+pub fn undo() { go_back_to(handling.without_last_move(handling.write(@egg))) }
+
+fn go_back_to(moves: Str) {
+  @egg = handling.replay(@nest, moves) else panic("these moves were allowed before")
+  motion.settle()
+  finish_move()
+}
+
+fn finish_move() { @refusal = none }

@@ -1,0 +1,29 @@
+// The keyboard's shortcuts.
+import widgets/shortcuts { Command }
+import ./game
+import ./rules/pose { Direction }
+
+pub type Action = roll(Direction) | rest | undo
+
+pub live commands: List<Command<Action>> = [
+  Command { id: Action.roll(:north), label: "Roll north", keys: "up" },
+  Command { id: Action.roll(:south), label: "Roll south", keys: "down" },
+  Command { id: Action.roll(:west), label: "Roll west", keys: "left" },
+  Command { id: Action.roll(:east), label: "Roll east", keys: "right" },
+  Command { id: Action.rest, label: "Rest for the night", keys: "r" },
+  Command { id: Action.undo, label: "Undo", keys: "z" },
+]
+
+var listener = shortcuts.Listener()
+
+pub fn press(event: KeyEvent) {
+  chosen = @listener.press(event, @commands) else return
+
+  // A key that's held a moment too long mustn't sleep the days away.
+  if event.repeat and chosen != :undo { return }
+  match chosen {
+    :roll(direction) => game.roll(direction)
+    :rest => game.rest()
+    :undo => game.undo()
+  }
+}

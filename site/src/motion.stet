@@ -1,0 +1,23 @@
+// What the picture is in the middle of. A move takes effect at once, and the picture catches up, so
+// an animation never has to be waited for.
+import ./art/cave_scene { Lag }
+import ./rules/pose { Direction }
+
+const seconds_a_roll = 0.3
+
+pub var lag = Lag {}
+
+// How long the scene has been showing.
+pub var seconds = 0.0
+
+pub fn show_roll(direction: Direction) { @lag.rolls.push(direction) }
+
+pub fn settle() { @lag = Lag {} }
+
+pub fn advance(elapsed: F64) {
+  @seconds += elapsed
+
+  // The further behind the picture is, the faster it rolls.
+  @lag.share += elapsed / seconds_a_roll * F64(@lag.rolls.size).sqrt()
+  if @lag.share >= 1.0 { @lag = Lag { rolls: @lag.rolls[1..] } }
+}

@@ -1,0 +1,70 @@
+// The panel beside the cave: what day it is, what tonight will bring, and the controls.
+import icons { Icon }
+import ../game
+import ../rules/diary { listed }
+import ../rules/egg { Egg, Refusal, days_to_hatch }
+import ../rules/organs { Organ }
+import ./compass { Compass }
+
+table apology(refusal: Refusal) -> Str {
+  :rock           => "There's rock in the way."
+  :lava           => "Not even a dragon's egg can lie in lava."
+  :out_of_rolls   => "That's too far for today. Rest, or roll back the way you came."
+  :ready_to_hatch => "The egg is too close to hatching to be moved."
+}
+
+fn forecast(egg: Egg) -> Text {
+  if egg.is_ready() { return "Something is tapping on the shell." }
+  fed = Organ.all.filter(organ => egg.intake_tonight(organ) > 0)
+  gains = fed.map(organ => "{egg.intake_tonight(organ)} heat for the {organ.noun}")
+  if not gains.is_empty() { return "Tonight: {listed(gains)}." }
+
+  warmed = Organ.all.filter(organ => egg.tonight().heat_on(organ.side) > 0)
+  if warmed.is_empty() {
+    return "It's cold here. Find a vent, with a forming organ underneath."
+  }
+
+  "It's warm here, but today isn't a growth day for the {warmed.map(organ => "{organ.noun}").join(" or ")}."
+}
+
+pub view Nursery() {
+  <section class="panel" aria-label="The egg">
+    <header>
+      if game.egg.is_ready() {
+        <h2>"Hatching day"</h2>
+      } else {
+        <h2>"Day {game.egg.day()} of {days_to_hatch}"</h2>
+        <p class="rolls">"{game.egg.rolls_left().with_noun("roll", "rolls")} left"</p>
+      }
+    </header>
+    <Controls/>
+  </section>
+}
+
+view Controls() {
+  <div class="controls">
+    <Compass/>
+    <div class="actions">
+      <button
+        class="primary"
+        disabled={game.egg.is_ready()}
+        data-tip="End the day"
+        data-tip-keys="R"
+        on.click={game.rest()}
+      >
+        <Icon name={icons.moon}/>"Rest for the night"
+      </button>
+      <button
+        disabled={game.is_untouched}
+        data-tip="Take back a roll or a night"
+        data-tip-keys="Z"
+        on.click={game.undo()}
+      >
+        <Icon name={icons.undo_2}/>"Undo"
+      </button>
+    </div>
+    <p class="forecast" role="status" class.refused={game.refusal is not none}>
+      if game.refusal is some(refusal) { {apology(refusal)} } else { {forecast(game.egg)} }
+    </p>
+  </div>
+}
