@@ -30,10 +30,11 @@ h2 { font-family: var(--font-heading) }
 .masthead { display: flex; flex-wrap: wrap; align-items: center; gap: 0.25rem 1rem; padding: 0.6rem 0 }
 .masthead h1 { margin-right: auto; font-size: 1.7rem; color: var(--gold) }
 
-main { display: grid; grid-template-columns: minmax(0, 1fr) var(--panel-width); gap: 0.6rem 1rem }
+main { display: grid; grid-template: auto 1fr / minmax(0, 1fr) var(--panel-width); gap: 0.6rem 1rem }
 .stage canvas { display: block; width: 100%; height: auto; aspect-ratio: 4 / 3; border-radius: 14px; box-shadow: 0 0 0 1px var(--edge) }
 
 .panel {
+  grid-row: span 2;
   display: flex;
   flex-direction: column;
   gap: 0.75rem;
@@ -82,6 +83,50 @@ main { display: grid; grid-template-columns: minmax(0, 1fr) var(--panel-width); 
 .roll-west { grid-area: west; flex-direction: row-reverse; --turn: 180deg }
 .underneath { grid-area: middle; display: grid; place-items: center; align-content: center; line-height: 1.1 }
 .underneath .emblem { width: 1.9rem; height: 1.9rem }
+
+/* The calendar. */
+
+.panel .calendar { flex: none; border: 0; background: none; font-size: 0.8rem; --row-background: var(--stone) }
+.calendar :is(th, td) { height: auto; padding: 0.4rem 0.15rem; background: none; font-size: inherit }
+.organ { display: flex; align-items: center; gap: 0.35rem }
+.total { display: block; min-width: 5rem; color: var(--muted-foreground) }
+.total b { color: var(--foreground) }
+.days { display: grid; grid-template-columns: repeat(10, minmax(0, 1fr)); gap: 1px; width: min(11rem, 42vw) }
+.days > span { height: 1.4rem; border-radius: 3px; font-size: 0.72rem; line-height: 1.4rem; text-align: center }
+td .days > span { background: #ffffff08 }
+td .days > .growing { background: #6f5878 }
+td .days > .growing.past { background: #3a2c3c }
+td .days > .growing.fed { color: var(--gold); font-weight: 700 }
+td .days > .growing.fed.past { background: #ff8a3d; color: var(--cave) }
+td .days > .today { box-shadow: inset 0 0 0 1px #ffd16640 }
+td .days > .today.growing { box-shadow: inset 0 0 0 1.5px var(--gold) }
+th .days > .today { background: var(--gold); color: var(--cave) }
+.advice { display: flex; align-items: center; gap: 0.5rem; margin-top: auto; color: var(--muted-foreground); font-size: 0.85rem }
+
+/* The wishes. */
+
+.wishes h2 { margin-bottom: 0.3rem; color: var(--muted-foreground); font-size: 1rem; font-style: italic; font-weight: 400 }
+.wishes ul { display: flex; flex-wrap: wrap; gap: 0.4rem; margin: 0; padding: 0 }
+
+.wishes li {
+  flex: 1 1 13rem;
+  display: grid;
+  grid-template-columns: auto 1fr;
+  align-items: center;
+  column-gap: 0.6rem;
+  margin: 0;
+  padding: 0.5rem 0.75rem;
+  border: 1px solid var(--edge);
+  border-radius: var(--radius);
+  background: var(--stone);
+  line-height: 1.3;
+}
+
+.wishes li.granted { border-color: #ffd16680 }
+.wishes .star { grid-row: span 2; font-size: 1.3rem }
+.star { display: inline-flex; color: #85718c }
+.star.earned { color: var(--gold) }
+.star.earned svg { fill: currentColor }
 
 @media (max-width: 54rem) {
   .page { padding: 0 0.5rem 1rem }

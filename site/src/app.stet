@@ -1,7 +1,10 @@
 import widgets/tooltips { Tooltips }
+import ./game
 import ./keys
+import ./rules/body { Body }
 import ./views/nursery { Nursery }
 import ./views/stage { Stage }
+import ./views/wishes { Wishes }
 
 view Page() {
   <div class="page dark" on.keydown={keys.press(event)}>
@@ -13,6 +16,7 @@ view Page() {
         <Stage/>
       </div>
       <Nursery/>
+      <Wishes nest={game.nest} body={Body.inside(game.egg)}/>
     </main>
     <Tooltips delay={700ms}/>
   </div>

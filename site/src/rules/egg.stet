@@ -84,6 +84,13 @@ pub fn Egg.intake_tonight(self, organ: Organ) -> Heat {
   organ.intake(@calendar.of(organ), @day(), @tonight())
 }
 
+// An organ's intake on a past night, or what tonight's would be. Later nights have none yet.
+pub fn Egg.intake_on(self, organ: Organ, day: Int) -> Heat {
+  if day == @day() { return @intake_tonight(organ) }
+  night = @nights.get(day - 1) else return 0
+  organ.intake(@calendar.of(organ), day, night)
+}
+
 // All the heat that has gone into an organ so far.
 pub fn Egg.heat(self, organ: Organ) -> Int {
   claim result == heat_on_side_during(organ.side, @calendar.of(organ), @nights)

@@ -4,6 +4,7 @@ import ../game
 import ../rules/diary { listed }
 import ../rules/egg { Egg, Refusal, days_to_hatch }
 import ../rules/organs { Organ }
+import ./calendar { Calendar }
 import ./compass { Compass }
 
 table apology(refusal: Refusal) -> Str {
@@ -38,6 +39,8 @@ pub view Nursery() {
       }
     </header>
     <Controls/>
+    <Calendar/>
+    <p class="advice"><Icon name={icons.lightbulb}/>{game.nest.advice}</p>
   </section>
 }
 

@@ -1,0 +1,30 @@
+import test_tabs { css }
+import ../player { open_cave, play, text_of }
+
+with test_tabs
+
+test "the calendar has each organ's days, and the heat that it took on them" {
+  tab = open_cave()
+  expect text_of(tab, ".organ") == "Left wing | Right wing | Scales | Tail | Horns | Fire gland"
+  expect tab.attribute(css(".days-tail"), "aria-label") == "Days 5 to 7"
+  expect tab.count(css(".days-scales .growing")) == 5
+
+  // The left wing's fourth night is wasted. The right wing's heat on day 5 is only forecast.
+  play(tab, "E----NN")
+  expect tab.texts(css(".days-left_wing > *")).join(",") == "3,3,3,,,,,,,"
+  expect tab.texts(css(".days-right_wing > *")).join(",") == ",,,,2,,,,,"
+  expect text_of(tab, ".total") == "9 enormous | 0 tiny | 0 white | 0 tiny | 0 tiny | 0 tiny"
+  play(tab, "-")
+  expect text_of(tab, ".total").starts_with("9 enormous | 2 small |")
+}
+
+test "a wish's star lights once the body would grant it" {
+  tab = open_cave()
+  expect text_of(tab, ".wishes small").ends_with("Needs 4 to 6 heat")
+  play(tab, "E--NN--SEE")
+  expect text_of(tab, ".granted b") == ""
+  play(tab, "-")
+  expect text_of(tab, ".granted b") == "a dragon that flies"
+  play(tab, "-")
+  expect text_of(tab, ".granted b") == "a dragon that flies | a full-grown tail"
+}

@@ -1,0 +1,42 @@
+// What the mother hopes for, and which of her wishes a body grants.
+import icons { Icon }
+import ../rules/body { Body }
+import ../rules/nests { Nest, Wish }
+import ../rules/organs { Grade }
+
+pub fn heat_range(grade: Grade) -> Text {
+  if grade == :tiny { return "no heat" }
+  next = Grade.all.get(Int(grade) + 1) else return "{grade.least_heat} heat or more"
+  "{grade.least_heat} to {next.least_heat - 1} heat"
+}
+
+fn recipe(nest: Nest, wish: Wish) -> Text {
+  has_heavy_horns = nest.wishes().has(:organ(:horns, :enormous))
+  match wish {
+    :gait(:fly) if has_heavy_horns => "Both wings 7+, and a tail"
+    :gait(:fly) => "Matched wings of 4+, and a tail"
+    :gait(:glide) => "Two small wings will do"
+    :gait(:walk) => "Keep a wing cold"
+    :organ(_, grade) => "Needs {heat_range(grade)}"
+  }
+}
+
+pub view Star(is_earned: Bool) {
+  <span class="star" class.earned={is_earned}><Icon name={icons.star}/></span>
+}
+
+pub view Wishes(nest: Nest, body: Body) {
+  <section class="wishes">
+    <h2>"Its mother hopes for"</h2>
+    <ul>
+      for i, wish in nest.wishes() key i {
+        <li class.granted={wish.is_granted(body)}>
+          <Star is_earned={wish.is_granted(body)}/>
+          <b>{wish.label()}</b>
+          <small>{recipe(nest, wish)}</small>
+          if wish.is_granted(body) { <span class="sr-only">"Granted"</span> }
+        </li>
+      }
+    </ul>
+  </section>
+}
