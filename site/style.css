@@ -32,6 +32,7 @@ h2 { font-family: var(--font-heading) }
 
 main { display: grid; grid-template: auto 1fr / minmax(0, 1fr) var(--panel-width); gap: 0.6rem 1rem }
 .stage canvas { display: block; width: 100%; height: auto; aspect-ratio: 4 / 3; border-radius: 14px; box-shadow: 0 0 0 1px var(--edge) }
+.stage canvas { cursor: pointer; touch-action: none }
 
 .panel {
   grid-row: span 2;

@@ -1,5 +1,6 @@
 // The egg that's being raised, and all that the player can do to it.
 import ./motion
+import ./rules/cave { Place }
 import ./rules/egg { Refusal }
 import ./rules/handling
 import ./rules/nests { Nest }
@@ -21,6 +22,15 @@ pub fn roll(direction: Direction) {
 
   motion.show_roll(direction)
   finish_move()
+}
+
+pub fn roll_to(goal: Place) {
+  route = @egg.route_to(goal) else {
+    @refusal = @egg.obstacle_at(goal) else :out_of_rolls
+    return
+  }
+
+  for direction in route { roll(direction) }
 }
 
 pub fn rest() {

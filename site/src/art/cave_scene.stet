@@ -14,15 +14,20 @@ import ./terrain { center_of }
 // The rolls that the egg has made but the picture hasn't yet, and how far through the first it is.
 pub data Lag { rolls: List<Direction> = [], share: F64 = 0.0 }
 
-pub fn draw(pen: Pen, egg: Egg, lag: Lag, time: F64) {
+pub fn draw(pen: Pen, egg: Egg, lag: Lag, preview: [Direction], time: F64) {
   terrain.draw(pen, egg.cave, egg.day(), time)
   draw_trail(pen, egg)
+  if not preview.is_empty() {
+    line(pen, points_along(egg.place, preview), cream.faded(0.22), 12.0)
+  }
+
   (center, tumble) = where_shown(egg, lag)
   warmth = if lag.rolls.is_empty() { F64(egg.tonight().from_below) / 3.0 } else { 0.0 }
   oval(pen, center + at(2.0, 20.0), 38.0, 22.0, darkness.faded(0.5 - 0.5 * warmth))
   lift = 16.0 + 10.0 * (tumble.share * pi).sin()
   placed(pen, center - at(0.0, lift), () => shell.draw(pen, tumble, warmth))
   if lag.rolls.is_empty() { draw_next_rolls(pen, egg) }
+  if not preview.is_empty() { draw_landing(pen, egg, preview, 23.0) }
 }
 
 // Rolling back restores the pose, so the picture needs no copy of where the egg was.
@@ -57,12 +62,14 @@ fn draw_trail(pen: Pen, egg: Egg) {
   dot(pen, points[egg.trail.size], 7.0, cream.faded(0.55))
 }
 
-// Each neighboring tile shows the organ that would be underneath there.
 fn draw_next_rolls(pen: Pen, egg: Egg) {
-  for direction in Direction.all {
-    next = egg.rolled(direction) else continue
-    emblems.draw_badge(pen, Organ.on(next.pose.down()), badge_spot(next.place), 16.0)
-  }
+  for direction in Direction.all { draw_landing(pen, egg, [direction], 16.0) }
 }
 
-fn badge_spot(place: Place) -> Point { center_of(place) + at(-38.0, -32.0) }
+// Marks the end of a route with the organ that would be underneath there.
+fn draw_landing(pen: Pen, egg: Egg, route: [Direction], radius: F64) {
+  var landed = egg
+  for direction in route { landed = landed.rolled(direction) else return }
+  corner = center_of(landed.place) + at(-38.0, -32.0)
+  emblems.draw_badge(pen, Organ.on(landed.pose.down()), corner, radius)
+}

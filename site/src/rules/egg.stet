@@ -37,13 +37,19 @@ pub fn Egg.is_forming(self, organ: Organ) -> Bool { @calendar.of(organ).has(@day
 
 pub fn Egg.is_way_back(self, direction: Direction) -> Bool { @trail.last() == direction.opposite() }
 
-pub fn Egg.refusal(self, direction: Direction) -> Refusal? {
+// What keeps the egg from a place, however many rolls it has left.
+pub fn Egg.obstacle_at(self, place: Place) -> Refusal? {
   if @is_ready() { return :ready_to_hatch }
-  match @cave.at(@place.next(direction)) {
+  match @cave.at(place) {
     :rock => :rock
     :lava => :lava
-    else => if @rolls_left() > 0 or @is_way_back(direction) { none } else { :out_of_rolls }
+    else => none
   }
+}
+
+pub fn Egg.refusal(self, direction: Direction) -> Refusal? {
+  if @obstacle_at(@place.next(direction)) is some(obstacle) { return obstacle }
+  if @rolls_left() > 0 or @is_way_back(direction) { none } else { :out_of_rolls }
 }
 
 // Rolling back along today's trail gives the roll back, so that trying a route costs nothing.

@@ -4,6 +4,7 @@ import ../art/cave_scene
 import ../art/paint { Pen }
 import ../game
 import ../motion
+import ../pointer
 import ../rules/organs { Organ }
 
 live description =
@@ -12,7 +13,7 @@ live description =
 
 fn draw(pen: Pen) {
   paint.fit_to_canvas(pen)
-  cave_scene.draw(pen, game.egg, motion.lag, motion.seconds)
+  cave_scene.draw(pen, game.egg, motion.lag, pointer.preview, motion.seconds)
 }
 
 fn animate(canvas: HTMLCanvasElement) {
@@ -34,6 +35,11 @@ pub view Stage() {
     height="720"
     role="img"
     aria-label={@description}
+    on.pointerdown={pointer.press(event)}
+    on.pointermove={pointer.move(event)}
+    on.pointerup={pointer.release(event)}
+    on.pointercancel={pointer.release(event)}
+    on.pointerleave={pointer.release(event)}
     on.mount={await animate(element)}
   ></canvas>
 }

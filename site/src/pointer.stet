@@ -1,0 +1,39 @@
+// Rolling the egg by pointing at a tile, or by dragging it there.
+import ./art/shapes { at }
+import ./art/terrain
+import ./game
+import ./rules/cave { Place }
+import ./rules/pose { Direction }
+
+var pointed_at: Place? = none
+
+// The id of the pointer that's dragging the egg. A second finger is ignored.
+var holder: Int? = none
+
+// The rolls that a click would make.
+pub live preview = route_to_pointer() else List<Direction>()
+
+fn route_to_pointer() -> List<Direction>? { game.egg.route_to(try @pointed_at) }
+
+fn place_under(event: PointerEvent) -> Place {
+  terrain.place_at(at(event.x, event.y) * (shapes.width / event.width))
+}
+
+pub fn press(event: PointerEvent) {
+  if event.button != 0 or (@holder is some(id) and id != event.id) { return }
+  @holder = event.id
+  @pointed_at = place_under(event)
+  game.roll_to(place_under(event))
+}
+
+pub fn move(event: PointerEvent) {
+  place = place_under(event)
+  if @pointed_at == place or (@holder is some(id) and id != event.id) { return }
+  @pointed_at = place
+  if @holder is not none { game.roll_to(place) }
+}
+
+pub fn release(event: PointerEvent) {
+  if @holder == event.id { @holder = none }
+  @pointed_at = none
+}

@@ -1,0 +1,47 @@
+import test_tabs { BrowserTab, css, wait }
+import ./player { hex_at, on_canvas, open_cave, picture, text_of, tile }
+
+with test_tabs
+
+fn point_at_tile(tab: BrowserTab, column: Int, row: Int) {
+  pixel = on_canvas(tab, tile(column, row))
+  tab.point_at(css(".stage canvas"), pixel.x, pixel.y)
+}
+
+test "pointing at a tile shows the organ that a click then puts on it" {
+  tab = open_cave()
+  point_at_tile(tab, 6, 3)
+  wait(500ms)
+  expect hex_at(tab, tile(6, 3) + at(-38.0, -16.0)) == "b795ff"
+  tab.pointer_down()
+  tab.pointer_up()
+  expect picture(tab).ends_with("column 6, row 3, with its right wing underneath.")
+}
+
+test "a click that's too far away moves nothing" {
+  tab = open_cave()
+  point_at_tile(tab, 7, 2)
+  tab.pointer_down()
+  expect text_of(tab, ".forecast").starts_with("That's too far")
+  expect picture(tab).contains("column 3, row 3")
+}
+
+test "the egg follows a drag round a circle, and stays when it's let go" {
+  tab = open_cave()
+  point_at_tile(tab, 3, 3)
+  tab.pointer_down()
+  for (column, row) in [(3, 2), (4, 2), (4, 3), (3, 3)] { point_at_tile(tab, column, row) }
+  tab.pointer_up()
+  point_at_tile(tab, 4, 3)
+  expect picture(tab).ends_with("column 3, row 3, with its horns underneath.")
+}
+
+test "a drag that ends outside the canvas lets go of the egg" {
+  tab = open_cave()
+  point_at_tile(tab, 3, 3)
+  tab.pointer_down()
+  tab.point_at(css("h1"), 5.0, 5.0)
+  tab.pointer_up()
+  point_at_tile(tab, 4, 3)
+  expect picture(tab).contains("column 3, row 3")
+}
