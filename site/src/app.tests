@@ -66,3 +66,12 @@ test "Undo takes back a night, and then the roll before it" {
   tab.press("z")
   expect picture(tab).contains("column 3, row 3")
 }
+
+test "a night shows the organ that it fed, until dawn" {
+  tab = open_cave()
+  play(tab, "E-")
+  wait(750ms)
+  expect hex_at(tab, tile(4, 3) + at(-11.0, -80.0)) == "62c0f7"
+  wait(2s)
+  expect color_at(tab, tile(4, 3) + at(-11.0, -104.0)).b < 150
+}

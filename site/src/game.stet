@@ -35,6 +35,7 @@ pub fn roll_to(goal: Place) {
 
 pub fn rest() {
   @egg.rest() catch _ { return }
+  motion.show_night()
   finish_move()
 }
 

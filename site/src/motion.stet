@@ -4,18 +4,28 @@ import ./art/cave_scene { Lag }
 import ./rules/pose { Direction }
 
 const seconds_a_roll = 0.3
+const seconds_a_night = 1.5
 
 pub var lag = Lag {}
+
+// How far the latest night has got, from 0 at dusk to 1 at dawn.
+pub var night = 1.0
 
 // How long the scene has been showing.
 pub var seconds = 0.0
 
 pub fn show_roll(direction: Direction) { @lag.rolls.push(direction) }
 
-pub fn settle() { @lag = Lag {} }
+pub fn show_night() { @night = 0.0 }
+
+pub fn settle() {
+  @lag = Lag {}
+  @night = 1.0
+}
 
 pub fn advance(elapsed: F64) {
   @seconds += elapsed
+  @night = min(@night + elapsed / seconds_a_night, 1.0)
 
   // The further behind the picture is, the faster it rolls.
   @lag.share += elapsed / seconds_a_roll * F64(@lag.rolls.size).sqrt()

@@ -6,7 +6,9 @@ import ../rules/egg { Egg }
 import ../rules/organs { Organ }
 import ../rules/pose { Direction }
 import ./emblems
-import ./paint { Pen, dot, line, oval, placed }
+import ./mother
+import ./nightfall
+import ./paint { Pen, curve, dot, line, oval, placed }
 import ./shapes { Point, at, cream, darkness }
 import ./shell { Tumble }
 import ./terrain { center_of }
@@ -14,20 +16,46 @@ import ./terrain { center_of }
 // The rolls that the egg has made but the picture hasn't yet, and how far through the first it is.
 pub data Lag { rolls: List<Direction> = [], share: F64 = 0.0 }
 
-pub fn draw(pen: Pen, egg: Egg, lag: Lag, preview: [Direction], time: F64) {
+// `night` is how far the latest night has got, and is 1 once it's over.
+pub fn draw(pen: Pen, egg: Egg, lag: Lag, preview: [Direction], night: F64, time: F64) {
+  (center, tumble) = where_shown(egg, lag)
+  is_settled = lag.rolls.is_empty()
   terrain.draw(pen, egg.cave, egg.day(), time)
+  mother.draw(pen, center, nightfall.depth(night), time)
   draw_trail(pen, egg)
   if not preview.is_empty() {
     line(pen, points_along(egg.place, preview), cream.faded(0.22), 12.0)
   }
 
-  (center, tumble) = where_shown(egg, lag)
-  warmth = if lag.rolls.is_empty() { F64(egg.tonight().from_below) / 3.0 } else { 0.0 }
+  if is_settled { draw_heat_from_lava(pen, egg, time) }
+
+  warmth = if is_settled { F64(egg.tonight().from_below) / 3.0 } else { 0.0 }
   oval(pen, center + at(2.0, 20.0), 38.0, 22.0, darkness.faded(0.5 - 0.5 * warmth))
   lift = 16.0 + 10.0 * (tumble.share * pi).sin()
-  placed(pen, center - at(0.0, lift), () => shell.draw(pen, tumble, warmth))
-  if lag.rolls.is_empty() { draw_next_rolls(pen, egg) }
+  wobble = if egg.is_ready() {
+    0.14 * (time * 16.0).sin() * max((time * 2.5).sin(), 0.0)
+  } else {
+    0.0
+  }
+
+  placed(pen, center - at(0.0, lift), angle: wobble, () => shell.draw(pen, tumble, warmth))
+
+  if is_settled { draw_next_rolls(pen, egg) }
   if not preview.is_empty() { draw_landing(pen, egg, preview, 23.0) }
+  if night < 1.0 { nightfall.draw(pen, egg, night) }
+}
+
+fn draw_heat_from_lava(pen: Pen, egg: Egg, time: F64) {
+  for direction in egg.tonight().lava {
+    (from, to) = (center_of(egg.place.next(direction)), center_of(egg.place))
+    for i in 0..3 {
+      age = (time * 0.6 + F64(i) / 3.0).floor_mod(1.0)
+      color = cream.faded((age * pi).sin())
+      placed(pen, from.toward(to, 0.25 + 0.45 * age), angle: (to - from).angle(), () => {
+        curve(pen, "M0-18Q10 0 0 18", color, 3.5)
+      })
+    }
+  }
 }
 
 // Rolling back restores the pose, so the picture needs no copy of where the egg was.

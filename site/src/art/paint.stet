@@ -50,6 +50,19 @@ pub fn dot(pen: Pen, center: Point, radius: F64, color: Color) {
   oval(pen, center, radius, radius, color)
 }
 
+// Fills and outlines an SVG path.
+pub fn shape(pen: Pen, svg_path: Str, color: Color, outline: Color) {
+  pen.fill_style = color.css()
+  pen.fill(Path2D(svg_path))
+  curve(pen, svg_path, outline, 2.5)
+}
+
+pub fn curve(pen: Pen, svg_path: Str, color: Color, thickness: F64) {
+  pen.stroke_style = color.css()
+  pen.line_width = thickness
+  pen.stroke(Path2D(svg_path))
+}
+
 fn spread(gradient: CanvasGradient, colors: [Color]) -> CanvasGradient {
   for i, color in colors {
     gradient.add_color_stop(F64(i) / F64(colors.size - 1), color.css())
@@ -103,6 +116,14 @@ pub fn placed(pen: Pen, origin: Point, angle: F64 = 0.0, scale: F64 = 1.0, draw:
   pen.translate(origin.x, origin.y)
   pen.rotate(angle)
   pen.scale(scale, scale)
+  draw()
+  pen.restore()
+}
+
+// Draws something as it is if `side` is 1, or flipped from left to right if it's -1.
+pub fn mirrored(pen: Pen, side: F64, draw: fn()) {
+  pen.save()
+  pen.scale(side, 1)
   draw()
   pen.restore()
 }

@@ -13,7 +13,7 @@ live description =
 
 fn draw(pen: Pen) {
   paint.fit_to_canvas(pen)
-  cave_scene.draw(pen, game.egg, motion.lag, pointer.preview, motion.seconds)
+  cave_scene.draw(pen, game.egg, motion.lag, pointer.preview, motion.night, motion.seconds)
 }
 
 fn animate(canvas: HTMLCanvasElement) {
