@@ -16,6 +16,8 @@ h1, h2, h3, p { margin: 0 }
 h2 { font-family: var(--font-heading) }
 .emblem { width: 1.5rem; height: 1.5rem; flex: none }
 
+.page.dark { --secondary: #372a3b; --muted: #372a3b; --accent: #47374c; --popover: var(--stone); --card: var(--stone) }
+
 /* The frame. The canvas is as large as it can be without making the page scroll. */
 
 .page {
@@ -102,6 +104,8 @@ td .days > .growing.fed.past { background: #ff8a3d; color: var(--cave) }
 td .days > .today { box-shadow: inset 0 0 0 1px #ffd16640 }
 td .days > .today.growing { box-shadow: inset 0 0 0 1.5px var(--gold) }
 th .days > .today { background: var(--gold); color: var(--cave) }
+.legend { display: flex; justify-content: space-between; color: var(--muted-foreground); font-size: 0.8rem }
+.legend b { color: var(--gold) }
 .advice { display: flex; align-items: center; gap: 0.5rem; margin-top: auto; color: var(--muted-foreground); font-size: 0.85rem }
 
 /* The wishes. */

@@ -6,6 +6,9 @@ import ./rules/handling
 import ./rules/nests { Nest }
 import ./rules/pose { Direction }
 
+pub type Scene = cave | candling
+
+pub var scene = Scene.candling
 pub var nest = Nest.hollow
 pub var egg = Nest.hollow.new_egg()
 
@@ -14,7 +17,18 @@ pub var refusal: Refusal? = none
 
 pub live is_untouched = handling.write(@egg).is_empty()
 
+fn show(next: Scene) {
+  @scene = next
+  @refusal = none
+  motion.start_scene()
+}
+
+pub fn toggle_candling() {
+  show(if @scene == :cave { :candling } else { :cave })
+}
+
 pub fn roll(direction: Direction) {
+  if @scene == :candling { show(:cave) }
   @egg.roll(direction) catch reason {
     @refusal = reason
     return
@@ -34,6 +48,7 @@ pub fn roll_to(goal: Place) {
 }
 
 pub fn rest() {
+  if @scene != :cave { return }
   @egg.rest() catch _ { return }
   motion.show_night()
   finish_move()

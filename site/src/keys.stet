@@ -3,7 +3,7 @@ import widgets/shortcuts { Command }
 import ./game
 import ./rules/pose { Direction }
 
-pub type Action = roll(Direction) | rest | undo
+pub type Action = roll(Direction) | rest | hold | undo
 
 pub live commands: List<Command<Action>> = [
   Command { id: Action.roll(:north), label: "Roll north", keys: "up" },
@@ -11,6 +11,7 @@ pub live commands: List<Command<Action>> = [
   Command { id: Action.roll(:west), label: "Roll west", keys: "left" },
   Command { id: Action.roll(:east), label: "Roll east", keys: "right" },
   Command { id: Action.rest, label: "Rest for the night", keys: "r" },
+  Command { id: Action.hold, label: "Hold to the lava, or set down", keys: "h" },
   Command { id: Action.undo, label: "Undo", keys: "z" },
 ]
 
@@ -24,6 +25,7 @@ pub fn press(event: KeyEvent) {
   match chosen {
     :roll(direction) => game.roll(direction)
     :rest => game.rest()
+    :hold => game.toggle_candling()
     :undo => game.undo()
   }
 }

@@ -23,6 +23,11 @@ pub fn settle() {
   @night = 1.0
 }
 
+pub fn start_scene() {
+  settle()
+  @seconds = 0.0
+}
+
 pub fn advance(elapsed: F64) {
   @seconds += elapsed
   @night = min(@night + elapsed / seconds_a_night, 1.0)

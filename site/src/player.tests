@@ -9,7 +9,11 @@ pub fn open_page(address: Str = "/") -> BrowserTab {
   tab
 }
 
-pub fn open_cave() -> BrowserTab { open_page() }
+pub fn open_cave() -> BrowserTab {
+  tab = open_page()
+  tab.click("Set the egg down")
+  tab
+}
 
 table key_for(move: Char) -> Str {
   'N'  => "up"

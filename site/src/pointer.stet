@@ -21,6 +21,7 @@ fn place_under(event: PointerEvent) -> Place {
 
 pub fn press(event: PointerEvent) {
   if event.button != 0 or (@holder is some(id) and id != event.id) { return }
+  if game.scene == :candling { return game.toggle_candling() }
   @holder = event.id
   @pointed_at = place_under(event)
   game.roll_to(place_under(event))

@@ -103,3 +103,9 @@ pub table grade_for(heat: Int) -> Grade {
   4..=6 => :full
   else  => :enormous
 }
+
+pub fn Grade.heat_range(self) -> Text {
+  if self == :tiny { return "0" }
+  next = Grade.all.get(Int(self) + 1) else return "{@least_heat}+"
+  "{@least_heat}–{next.least_heat - 1}"
+}

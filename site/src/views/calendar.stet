@@ -4,7 +4,7 @@ import extra/data_table
 import ../game
 import ../rules/body { adjective }
 import ../rules/egg { days_to_hatch }
-import ../rules/organs { Organ, grade_for }
+import ../rules/organs { Grade, Organ, grade_for }
 import ./emblem { Emblem }
 
 data Row { organ: Organ }
@@ -34,6 +34,11 @@ pub view Calendar() {
       }
     }
   </data_table.Table>
+  <p class="legend">
+    for grade in Grade.all {
+      <span><b>{grade.heat_range()}</b>" {adjective(:tail, grade)}"</span>
+    }
+  </p>
 }
 
 view DayNumbers() {

@@ -8,6 +8,7 @@ test "the calendar has each organ's days, and the heat that it took on them" {
   expect text_of(tab, ".organ") == "Left wing | Right wing | Scales | Tail | Horns | Fire gland"
   expect tab.attribute(css(".days-tail"), "aria-label") == "Days 5 to 7"
   expect tab.count(css(".days-scales .growing")) == 5
+  expect text_of(tab, ".legend > *") == "0 tiny | 1–3 small | 4–6 full-grown | 7+ enormous"
 
   // The left wing's fourth night is wasted. The right wing's heat on day 5 is only forecast.
   play(tab, "E----NN")
@@ -20,7 +21,7 @@ test "the calendar has each organ's days, and the heat that it took on them" {
 
 test "a wish's star lights once the body would grant it" {
   tab = open_cave()
-  expect text_of(tab, ".wishes small").ends_with("Needs 4 to 6 heat")
+  expect text_of(tab, ".wishes small").ends_with("Needs 4–6 heat")
   play(tab, "E--NN--SEE")
   expect text_of(tab, ".granted b") == ""
   play(tab, "-")

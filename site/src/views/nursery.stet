@@ -28,6 +28,19 @@ fn forecast(egg: Egg) -> Text {
   "It's warm here, but today isn't a growth day for the {warmed.map(organ => "{organ.noun}").join(" or ")}."
 }
 
+const welcome =
+  "Each organ grows on its own side of the egg. Roll that side onto a vent while it's forming."
+
+live is_held = game.scene == :candling
+
+live message: Text = if game.refusal is some(refusal) {
+  apology(refusal)
+} else if @is_held and game.is_untouched {
+  welcome
+} else {
+  forecast(game.egg)
+}
+
 pub view Nursery() {
   <section class="panel" aria-label="The egg">
     <header>
@@ -48,14 +61,18 @@ view Controls() {
   <div class="controls">
     <Compass/>
     <div class="actions">
+      <RestButton/>
       <button
-        class="primary"
-        disabled={game.egg.is_ready()}
-        data-tip="End the day"
-        data-tip-keys="R"
-        on.click={game.rest()}
+        class.primary={@is_held}
+        data-tip="See what's forming inside"
+        data-tip-keys="H"
+        on.click={game.toggle_candling()}
       >
-        <Icon name={icons.moon}/>"Rest for the night"
+        if @is_held {
+          <Icon name={icons.egg}/> "Set the egg down"
+        } else {
+          <Icon name={icons.eye}/> "Hold to the lava"
+        }
       </button>
       <button
         disabled={game.is_untouched}
@@ -66,8 +83,18 @@ view Controls() {
         <Icon name={icons.undo_2}/>"Undo"
       </button>
     </div>
-    <p class="forecast" role="status" class.refused={game.refusal is not none}>
-      if game.refusal is some(refusal) { {apology(refusal)} } else { {forecast(game.egg)} }
-    </p>
+    <p class="forecast" role="status" class.refused={game.refusal is not none}>{@message}</p>
   </div>
+}
+
+view RestButton() {
+  <button
+    class.primary={not @is_held}
+    disabled={@is_held or game.egg.is_ready()}
+    data-tip="End the day"
+    data-tip-keys="R"
+    on.click={game.rest()}
+  >
+    <Icon name={icons.moon}/>"Rest for the night"
+  </button>
 }

@@ -1,19 +1,36 @@
 // The canvas, and the loop that paints it.
 import browser
+import ../art/candling
 import ../art/cave_scene
 import ../art/paint { Pen }
 import ../game
 import ../motion
 import ../pointer
+import ../rules/egg { Egg }
 import ../rules/organs { Organ }
 
-live description =
-  "The cave. The egg is in column {game.egg.place.column + 1}, row {game.egg.place.row + 1},"
-    + " with its {Organ.on(game.egg.pose.down()).noun} underneath."
+live description = match game.scene {
+  :cave => describe_cave(game.egg)
+  :candling => describe_candling(game.egg)
+}
+
+fn describe_cave(egg: Egg) -> Text {
+  place = "column {egg.place.column + 1}, row {egg.place.row + 1}"
+  "The cave. The egg is in {place}, with its {Organ.on(egg.pose.down()).noun} underneath."
+}
+
+fn describe_candling(egg: Egg) -> Text {
+  notes = Organ.all.map(organ => "{organ.title} {candling.progress(egg, organ)}.")
+  "The egg, held against the lava. {notes.join(" ")}"
+}
 
 fn draw(pen: Pen) {
   paint.fit_to_canvas(pen)
-  cave_scene.draw(pen, game.egg, motion.lag, pointer.preview, motion.night, motion.seconds)
+  time = motion.seconds
+  match game.scene {
+    :cave => cave_scene.draw(pen, game.egg, motion.lag, pointer.preview, motion.night, time)
+    :candling => candling.draw(pen, game.egg, time)
+  }
 }
 
 fn animate(canvas: HTMLCanvasElement) {

@@ -2,13 +2,6 @@
 import icons { Icon }
 import ../rules/body { Body }
 import ../rules/nests { Nest, Wish }
-import ../rules/organs { Grade }
-
-pub fn heat_range(grade: Grade) -> Text {
-  if grade == :tiny { return "no heat" }
-  next = Grade.all.get(Int(grade) + 1) else return "{grade.least_heat} heat or more"
-  "{grade.least_heat} to {next.least_heat - 1} heat"
-}
 
 fn recipe(nest: Nest, wish: Wish) -> Text {
   has_heavy_horns = nest.wishes().has(:organ(:horns, :enormous))
@@ -17,7 +10,7 @@ fn recipe(nest: Nest, wish: Wish) -> Text {
     :gait(:fly) => "Matched wings of 4+, and a tail"
     :gait(:glide) => "Two small wings will do"
     :gait(:walk) => "Keep a wing cold"
-    :organ(_, grade) => "Needs {heat_range(grade)}"
+    :organ(_, grade) => "Needs {grade.heat_range()} heat"
   }
 }
 

@@ -1,0 +1,28 @@
+import test_tabs { css, wait }
+import ../art/shapes { at }
+import ../player { color_at, open_cave, open_page, picture, play, text_of }
+
+with test_tabs
+
+test "a new egg is held to the lava, and a click sets it down without rolling it" {
+  tab = open_page()
+  expect picture(tab).contains("Left wing forming now. Right wing from day 3.")
+  tab.click(css(".stage canvas"))
+  expect picture(tab).contains("column 3, row 3")
+}
+
+test "the lava shows a wing that has grown, and looking costs nothing" {
+  tab = open_cave()
+  play(tab, "E---N")
+  before = text_of(tab, ".rolls, .total")
+  tab.click("Hold to the lava")
+  expect picture(tab).contains("Left wing done: enormous. Right wing forming now.")
+  wait(1500ms)
+  expect color_at(tab, at(590.0, 340.0)).g + 40 < color_at(tab, at(370.0, 340.0)).g
+
+  // No night passes while the egg is held up.
+  expect tab.is_disabled("Rest for the night")
+  play(tab, "-")
+  tab.click("Set the egg down")
+  expect text_of(tab, ".rolls, .total") == before
+}
