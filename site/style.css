@@ -133,9 +133,41 @@ th .days > .today { background: var(--gold); color: var(--cave) }
 .star.earned { color: var(--gold) }
 .star.earned svg { fill: currentColor }
 
+/* The diary. Beside the canvas it scrolls, so that it doesn't stretch the page. */
+
+.diary {
+  flex: 1 1 0;
+  display: grid;
+  align-content: start;
+  gap: 0.7rem;
+  overflow-y: auto;
+  padding: 1rem;
+  border-radius: var(--radius);
+  outline: none;
+  background: #f6e8cd;
+  box-shadow: inset 0 0 2.5rem #c9975855;
+  color: #3a2419;
+  font: 1rem / 1.3 var(--font-heading);
+  scrollbar-color: #b08a5a transparent;
+}
+
+/* The ink appears as the shell breaks, so that the diary doesn't give the dragon away. */
+.diary > * { animation: ink 0.8s 2s backwards }
+@keyframes ink { from { filter: blur(8px); opacity: 0.15 } }
+
+.diary :is(h2, h3) { color: #8f2a10; font-family: inherit }
+.diary hgroup p { color: inherit; font-style: italic }
+.decision { padding-bottom: 0.7rem; border-bottom: 1px solid #c9a878; font-size: 1.15rem; font-style: italic }
+.diary :is(ul, ol) { display: grid; gap: 0.55rem; margin: 0; padding: 0 }
+.diary ol { padding-left: 2rem }
+.diary ul li { display: flex; gap: 0.5rem; margin: 0 }
+.farewell { display: flex; flex-wrap: wrap; gap: 0.4rem }
+.farewell button { flex: 1 1 40%; min-height: 2.5rem }
+
 @media (max-width: 54rem) {
   .page { padding: 0 0.5rem 1rem }
   .masthead h1 { font-size: 1.35rem }
   main { grid-template-columns: minmax(0, 1fr) }
   .panel { padding: 0.75rem }
+  .diary { flex: none }
 }

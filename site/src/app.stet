@@ -2,6 +2,7 @@ import widgets/tooltips { Tooltips }
 import ./game
 import ./keys
 import ./rules/body { Body }
+import ./views/diary_page { DiaryPage }
 import ./views/nursery { Nursery }
 import ./views/stage { Stage }
 import ./views/wishes { Wishes }
@@ -15,8 +16,13 @@ view Page() {
       <div class="stage">
         <Stage/>
       </div>
-      <Nursery/>
-      <Wishes nest={game.nest} body={Body.inside(game.egg)}/>
+      if game.scene is :hatched(dragon) {
+        <DiaryPage dragon={dragon}/>
+        <Wishes nest={dragon.nest} body={dragon.body()}/>
+      } else {
+        <Nursery/>
+        <Wishes nest={game.nest} body={Body.inside(game.egg)}/>
+      }
     </main>
     <Tooltips delay={700ms}/>
   </div>

@@ -3,10 +3,11 @@ import ./motion
 import ./rules/cave { Place }
 import ./rules/egg { Refusal }
 import ./rules/handling
+import ./rules/hatchling { Hatchling }
 import ./rules/nests { Nest }
 import ./rules/pose { Direction }
 
-pub type Scene = cave | candling
+pub type Scene = cave | candling | hatched(Hatchling)
 
 pub var scene = Scene.candling
 pub var nest = Nest.hollow
@@ -52,6 +53,19 @@ pub fn rest() {
   @egg.rest() catch _ { return }
   motion.show_night()
   finish_move()
+}
+
+// The nest gets a new egg at once, so the same one can't hatch twice.
+pub fn hatch() {
+  dragon = Hatchling.from(@nest, @egg) else return
+  go_back_to("")
+  show(:hatched(dragon))
+}
+
+pub fn breathe_fire() { motion.show_breath() }
+
+pub fn return_to_nest() {
+  show(if @is_untouched { :candling } else { :cave })
 }
 
 pub fn undo() { go_back_to(handling.without_last_move(handling.write(@egg))) }

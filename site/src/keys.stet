@@ -18,6 +18,7 @@ pub live commands: List<Command<Action>> = [
 var listener = shortcuts.Listener()
 
 pub fn press(event: KeyEvent) {
+  if game.scene is :hatched(_) { return }
   chosen = @listener.press(event, @commands) else return
 
   // A key that's held a moment too long mustn't sleep the days away.

@@ -5,6 +5,7 @@ import ./rules/pose { Direction }
 
 const seconds_a_roll = 0.3
 const seconds_a_night = 1.5
+const seconds_to_first_breath = 4.2
 
 pub var lag = Lag {}
 
@@ -13,6 +14,11 @@ pub var night = 1.0
 
 // How long the scene has been showing.
 pub var seconds = 0.0
+
+// The time since the hatchling began to breathe fire.
+pub var breath = 0.0
+
+pub fn show_breath() { @breath = 0.0 }
 
 pub fn show_roll(direction: Direction) { @lag.rolls.push(direction) }
 
@@ -26,10 +32,12 @@ pub fn settle() {
 pub fn start_scene() {
   settle()
   @seconds = 0.0
+  @breath = -seconds_to_first_breath
 }
 
 pub fn advance(elapsed: F64) {
   @seconds += elapsed
+  @breath += elapsed
   @night = min(@night + elapsed / seconds_a_night, 1.0)
 
   // The further behind the picture is, the faster it rolls.

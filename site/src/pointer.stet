@@ -22,6 +22,7 @@ fn place_under(event: PointerEvent) -> Place {
 pub fn press(event: PointerEvent) {
   if event.button != 0 or (@holder is some(id) and id != event.id) { return }
   if game.scene == :candling { return game.toggle_candling() }
+  if game.scene is :hatched(_) { return game.breathe_fire() }
   @holder = event.id
   @pointed_at = place_under(event)
   game.roll_to(place_under(event))
@@ -31,7 +32,7 @@ pub fn move(event: PointerEvent) {
   place = place_under(event)
   if @pointed_at == place or (@holder is some(id) and id != event.id) { return }
   @pointed_at = place
-  if @holder is not none { game.roll_to(place) }
+  if @holder is not none and game.scene == :cave { game.roll_to(place) }
 }
 
 pub fn release(event: PointerEvent) {

@@ -156,7 +156,12 @@ fn draw_torso(pen: Pen, look: Skin) {
 fn draw_fire_gland(pen: Pen, size: F64) {
   glow(pen, at(0.0, 4.0), 52.0 * size, ember.faded(0.45))
   placed(pen, at(0.0, 4.0), scale: size, () => {
-    shape(pen, "M1-17C4-8 12-4 12 4A12 12 0 0 1-12 4C-12-4-2-7 1-17Z", flame, ember)
+    shape(
+      pen,
+      "M2-15C3-7 10-4 10 4A10 10 0 0 1-10 4C-10 0-9-4-6-7C-5-3-4-1-2-1C-4-7-2-11 2-15Z",
+      flame,
+      ember,
+    )
   })
 }
 

@@ -54,8 +54,9 @@ pub fn explanation(egg: Egg, organ: Organ) -> Text {
   early = all.filter(warming => warming.night < days.first)
   late = all.filter(warming => warming.night > days.last)
 
-  var text =
-    "On days {days.first} to {days.last}, my egg's {organ.side.label} got {sources(taken)}."
+  subject = if organ.is_plural { "They" } else { "It" }
+  var text = "{subject} formed at the egg's {organ.side.label} on days {days.first} to {days.last}"
+  text += ", and got {sources(taken)}."
   if not early.is_empty() { text += " The heat {on_nights(early)} came too early." }
   if not late.is_empty() { text += " The heat {on_nights(late)} came too late." }
   text

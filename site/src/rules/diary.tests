@@ -10,9 +10,10 @@ test "the diary explains one enormous wing" {
   expect name(egg).ends_with(" the Lopsided")
   expect verdict(Body.inside(egg), :left_wing) == "My left wing is enormous."
   expect explanation(egg, :left_wing)
-    == "On days 2 to 5, my egg's left side got 8 heat from a vent on nights 2, 3, 4 and 5."
+    == "It formed at the egg's left side on days 2 to 5, and got 8 heat from a vent on nights 2, 3, 4 and 5."
       + " The heat on night 1 came too early. The heat on nights 6, 7, 8, 9 and 10 came too late."
-  expect explanation(egg, :right_wing) == "On days 3 to 5, my egg's right side got no heat at all."
+  expect explanation(egg, :right_wing)
+    == "It formed at the egg's right side on days 3 to 5, and got no heat at all."
 }
 
 test "the diary tells a vent's heat from the lava's" {

@@ -61,7 +61,13 @@ view Controls() {
   <div class="controls">
     <Compass/>
     <div class="actions">
-      <RestButton/>
+      if game.egg.is_ready() {
+        <button class="primary" autofocus on.click={game.hatch()}>
+          <Icon name={icons.sparkles}/>"Hatch the egg"
+        </button>
+      } else {
+        <RestButton/>
+      }
       <button
         class.primary={@is_held}
         data-tip="See what's forming inside"
@@ -90,7 +96,7 @@ view Controls() {
 view RestButton() {
   <button
     class.primary={not @is_held}
-    disabled={@is_held or game.egg.is_ready()}
+    disabled={@is_held}
     data-tip="End the day"
     data-tip-keys="R"
     on.click={game.rest()}

@@ -2,16 +2,19 @@
 import browser
 import ../art/candling
 import ../art/cave_scene
+import ../art/hatching
 import ../art/paint { Pen }
 import ../game
 import ../motion
 import ../pointer
+import ../rules/diary
 import ../rules/egg { Egg }
 import ../rules/organs { Organ }
 
 live description = match game.scene {
   :cave => describe_cave(game.egg)
   :candling => describe_candling(game.egg)
+  :hatched(dragon) => "{diary.name(dragon.egg)}, a dragon that {dragon.body().gait().verb}."
 }
 
 fn describe_cave(egg: Egg) -> Text {
@@ -30,6 +33,7 @@ fn draw(pen: Pen) {
   match game.scene {
     :cave => cave_scene.draw(pen, game.egg, motion.lag, pointer.preview, motion.night, time)
     :candling => candling.draw(pen, game.egg, time)
+    :hatched(dragon) => hatching.draw(pen, dragon.body(), time, motion.breath)
   }
 }
 

@@ -1,0 +1,47 @@
+import test_tabs { css, wait }
+import ../art/shapes { at }
+import ../player { color_at, hex_at, open_cave, picture, play, text_of }
+
+with test_tabs
+
+test "an egg that's left on one vent hatches with one enormous wing, and its diary says why" {
+  tab = open_cave()
+  play(tab, "E---------")
+  expect not tab.is_visible("Hatch the egg")
+  play(tab, "-")
+  tab.click("Hatch the egg")
+  expect picture(tab).ends_with("the Lopsided, a dragon that walks.")
+  expect text_of(tab, ".decision").starts_with("One wing is far bigger than the other.")
+  expect tab.texts(css(".diary ul li"))[0].starts_with(
+    "My left wing is enormous. It formed at the egg's left side on days 1 to 3, and got 9 heat from a vent on nights 1, 2 and 3."
+  )
+  nights = tab.texts(css(".diary ol li"))
+  expect nights[2] == "I slept with my left wing over a vent. My left wing took 3 heat."
+  expect nights[3] == "I slept with my left wing over a vent. Nothing grew."
+
+  // While it stretches, a pale blue wing covers the sky on one side only.
+  wait(4s)
+  expect hex_at(tab, at(640.0, 480.0)) == "9fcdf0"
+  expect color_at(tab, at(320.0, 480.0)).b < 180
+}
+
+test "a well-turned egg hatches a flyer that grants every wish" {
+  tab = open_cave()
+  play(tab, "-E--NN--SEE---ES-WS-")
+  tab.click("Hatch the egg")
+  expect picture(tab).ends_with("a dragon that flies.")
+  expect tab.count(css(".granted")) == 3
+  tab.click("Raise an egg")
+  expect tab.is_visible("Day 1 of 10") and tab.count(css(".granted")) == 0
+}
+
+test "keys do nothing to the next egg while a hatchling is showing" {
+  tab = open_cave()
+  play(tab, "------------")
+  tab.click("Hatch the egg")
+  play(tab, "E-")
+  tab.press("h")
+  tab.click(css(".stage canvas"))
+  tab.click("Raise an egg")
+  expect tab.is_disabled("Undo")
+}
