@@ -31,6 +31,7 @@ h2 { font-family: var(--font-heading) }
 
 .masthead { display: flex; flex-wrap: wrap; align-items: center; gap: 0.25rem 1rem; padding: 0.6rem 0 }
 .masthead h1 { margin-right: auto; font-size: 1.7rem; color: var(--gold) }
+.tools { display: flex; flex-wrap: wrap }
 
 main { display: grid; grid-template: auto 1fr / minmax(0, 1fr) var(--panel-width); gap: 0.6rem 1rem }
 .stage canvas { display: block; width: 100%; height: auto; aspect-ratio: 4 / 3; border-radius: 14px; box-shadow: 0 0 0 1px var(--edge) }
@@ -55,8 +56,9 @@ main { display: grid; grid-template: auto 1fr / minmax(0, 1fr) var(--panel-width
 /* The controls. */
 
 .controls { display: grid; grid-template-columns: auto 1fr; gap: 0.75rem }
-.actions { display: grid; gap: 0.4rem }
-.actions button { height: auto }
+.actions { display: grid; grid-template-columns: 1fr 1fr; gap: 0.4rem }
+.actions button { height: auto; touch-action: manipulation }
+.actions button:not(.half) { grid-column: span 2 }
 
 .forecast {
   grid-column: 1 / -1;
@@ -163,6 +165,29 @@ th .days > .today { background: var(--gold); color: var(--cave) }
 .diary ul li { display: flex; gap: 0.5rem; margin: 0 }
 .farewell { display: flex; flex-wrap: wrap; gap: 0.4rem }
 .farewell button { flex: 1 1 40%; min-height: 2.5rem }
+
+/* The dialogs. */
+
+dialog.popup { width: min(50rem, 100vw - 1rem); max-width: none }
+.popup > header { display: flex; align-items: center; justify-content: space-between }
+.popup h2 { font-size: 1.5rem; color: var(--gold) }
+.gallery { display: grid; grid-template-columns: repeat(auto-fill, minmax(min(13rem, 36vw), 1fr)); gap: 0.75rem }
+
+.gallery button {
+  display: grid;
+  place-content: start stretch;
+  justify-items: center;
+  gap: 0.2rem;
+  overflow: hidden;
+  padding: 0 0 0.5rem;
+  border: 1px solid var(--edge);
+  border-radius: var(--radius);
+  background: var(--cave);
+  text-align: center;
+}
+
+.gallery button:is(:hover, [aria-pressed="true"]) { border-color: var(--gold) }
+.gallery canvas { width: 100%; height: auto }
 
 @media (max-width: 54rem) {
   .page { padding: 0 0.5rem 1rem }

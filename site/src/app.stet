@@ -1,17 +1,17 @@
+import widgets/dialog { ConfirmDialog }
 import widgets/tooltips { Tooltips }
 import ./game
 import ./keys
 import ./rules/body { Body }
 import ./views/diary_page { DiaryPage }
+import ./views/masthead { Masthead }
 import ./views/nursery { Nursery }
 import ./views/stage { Stage }
 import ./views/wishes { Wishes }
 
 view Page() {
   <div class="page dark" on.keydown={keys.press(event)}>
-    <header class="masthead">
-      <h1>"Turning the Dragon Egg"</h1>
-    </header>
+    <Masthead/>
     <main>
       <div class="stage">
         <Stage/>
@@ -24,6 +24,7 @@ view Page() {
         <Wishes nest={game.nest} body={Body.inside(game.egg)}/>
       }
     </main>
+    <ConfirmDialog/>
     <Tooltips delay={700ms}/>
   </div>
 }

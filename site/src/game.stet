@@ -1,22 +1,29 @@
 // The egg that's being raised, and all that the player can do to it.
+import widgets/dialog
 import ./motion
 import ./rules/cave { Place }
-import ./rules/egg { Refusal }
+import ./rules/egg { Egg, Refusal }
 import ./rules/handling
 import ./rules/hatchling { Hatchling }
 import ./rules/nests { Nest }
 import ./rules/pose { Direction }
+import ./saved
 
 pub type Scene = cave | candling | hatched(Hatchling)
 
-pub var scene = Scene.candling
-pub var nest = Nest.hollow
-pub var egg = Nest.hollow.new_egg()
+pub var nest = saved.latest_nest()
+pub var egg = saved.egg_in(@nest)
+pub var scene = first_scene(@egg)
 
 // Why the latest move was refused, if it was.
 pub var refusal: Refusal? = none
 
 pub live is_untouched = handling.write(@egg).is_empty()
+
+// A new egg is held to the lava first, to see what it needs.
+fn first_scene(found: Egg) -> Scene {
+  if handling.write(found).is_empty() { :candling } else { :cave }
+}
 
 fn show(next: Scene) {
   @scene = next
@@ -58,14 +65,30 @@ pub fn rest() {
 // The nest gets a new egg at once, so the same one can't hatch twice.
 pub fn hatch() {
   dragon = Hatchling.from(@nest, @egg) else return
+  saved.add_to_roost(dragon)
   go_back_to("")
   show(:hatched(dragon))
 }
 
 pub fn breathe_fire() { motion.show_breath() }
 
-pub fn return_to_nest() {
-  show(if @is_untouched { :candling } else { :cave })
+pub fn visit(chosen: Nest) {
+  @nest = chosen
+  @egg = saved.egg_in(chosen)
+  show(first_scene(@egg))
+  finish_move()
+}
+
+pub action start_over() {
+  skip if running
+
+  if await dialog.confirm(
+    "Go back to day 1?",
+    detail: "This egg's rolls and nights will be lost.",
+    accept: "Start again",
+  ) {
+    go_back_to("")
+  }
 }
 
 pub fn undo() { go_back_to(handling.without_last_move(handling.write(@egg))) }
@@ -76,4 +99,7 @@ fn go_back_to(moves: Str) {
   finish_move()
 }
 
-fn finish_move() { @refusal = none }
+fn finish_move() {
+  @refusal = none
+  saved.keep_egg(@nest, @egg)
+}

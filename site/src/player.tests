@@ -15,6 +15,15 @@ pub fn open_cave() -> BrowserTab {
   tab
 }
 
+// Opens the page with an egg in the first nest that has already had these moves.
+pub fn open_with_egg(moves: Str) -> BrowserTab {
+  tab = open_blank_tab()
+  tab.set_frame_rate(4)
+  tab.store(:local, "dragon-egg", `{"eggs": {"hollow": "` + moves + `"}}`)
+  tab.visit("/")
+  tab
+}
+
 table key_for(move: Char) -> Str {
   'N'  => "up"
   'E'  => "right"

@@ -136,7 +136,12 @@ pub fn fit_to_canvas(pen: Pen) {
     pen.canvas.height = pixels * 3 / 4
   }
 
-  pen.set_transform(F64(pixels) / width, 0, 0, F64(pixels) / width, 0, 0)
+  prepare(pen)
+}
+
+pub fn prepare(pen: Pen) {
+  scale = F64(pen.canvas.width) / width
+  pen.set_transform(scale, 0, 0, scale, 0, 0)
   pen.line_cap = :round
   pen.line_join = :round
 }

@@ -5,14 +5,24 @@ import ../rules/diary
 import ../rules/egg { days_to_hatch }
 import ../rules/hatchling { Hatchling }
 import ../rules/organs { Organ }
+import ../saved
 import ./emblem { Emblem }
+import ../rules/nests
 
 pub view DiaryPage(dragon: Hatchling) {
   <section class="panel" aria-label="The hatchling">
     <Entries dragon={dragon} key={diary.name(dragon.egg)}/>
     <div class="farewell">
       <button on.click={game.breathe_fire()}><Icon name={icons.flame}/>"Breathe fire"</button>
-      <button on.click={game.return_to_nest()}><Icon name={icons.egg}/>"Raise an egg"</button>
+      <button on.click={game.visit(game.nest)}>
+        <Icon name={icons.egg}/>
+        if game.is_untouched { "Raise an egg" } else { "Back to my egg" }
+      </button>
+      if nests.Nest.all.get(Int(game.nest) + 1) is some(next) and saved.stars(game.nest) > 0 {
+        <button class="primary" on.click={game.visit(next)}>
+          "Next nest"<Icon name={icons.arrow_right}/>
+        </button>
+      }
     </div>
   </section>
 }

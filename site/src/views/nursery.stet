@@ -81,12 +81,16 @@ view Controls() {
         }
       </button>
       <button
+        class="half"
         disabled={game.is_untouched}
         data-tip="Take back a roll or a night"
         data-tip-keys="Z"
         on.click={game.undo()}
       >
         <Icon name={icons.undo_2}/>"Undo"
+      </button>
+      <button class="half" disabled={game.is_untouched} on.click={game.start_over()}>
+        "Restart"
       </button>
     </div>
     <p class="forecast" role="status" class.refused={game.refusal is not none}>{@message}</p>

@@ -14,7 +14,13 @@ fn recipe(nest: Nest, wish: Wish) -> Text {
   }
 }
 
-pub view Star(is_earned: Bool) {
+pub view Stars(earned: Int) {
+  <span role="img" aria-label="{earned} of 3 wishes">
+    for i in 0..3 { <Star is_earned={i < earned}/> }
+  </span>
+}
+
+view Star(is_earned: Bool) {
   <span class="star" class.earned={is_earned}><Icon name={icons.star}/></span>
 }
 

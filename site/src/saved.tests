@@ -1,0 +1,42 @@
+import test_tabs { css, role }
+import ./player { open_cave, open_with_egg, picture, play, text_of }
+
+with test_tabs
+
+test "each nest keeps its egg, through a reload too, and Undo still works" {
+  tab = open_cave()
+  play(tab, "E-N")
+  tab.click("Nest 1: Warm Hollow")
+  tab.click("Crooked Ledge")
+  play(tab, "S")
+  tab.reload()
+  expect picture(tab).contains("column 1, row 3")
+  tab.click("Nest 2: Crooked Ledge")
+  tab.click("Warm Hollow")
+  expect text_of(tab, ".panel > header > *") == "Day 2 of 10 | 3 rolls left"
+  tab.click("Undo")
+  expect picture(tab).ends_with("column 4, row 3, with its left wing underneath.")
+}
+
+test "starting over asks first" {
+  tab = open_with_egg("E-")
+  tab.click("Restart")
+  play(tab, "-")
+  tab.click("Cancel")
+  expect tab.is_visible("Day 2 of 10")
+  tab.click("Restart")
+  tab.click("Start again")
+  expect tab.is_visible("Day 1 of 10") and tab.is_disabled("Restart")
+}
+
+test "a saved egg that breaks the rules is replaced by a new one" {
+  expect open_with_egg("-NNNNN").is_visible("Day 1 of 10")
+}
+
+test "a nest shows the stars of its best dragon" {
+  tab = open_with_egg("E--NN--SEE------")
+  tab.click("Hatch the egg")
+  tab.click("Next nest")
+  tab.click("Nest 2: Crooked Ledge")
+  expect tab.count(role(:img, "2 of 3 wishes")) == 1 and tab.count(css("dialog .earned")) == 2
+}
