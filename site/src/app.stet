@@ -1,13 +1,17 @@
 import widgets/dialog { ConfirmDialog }
+import widgets/toasts { ToastList }
 import widgets/tooltips { Tooltips }
 import ./game
 import ./keys
 import ./rules/body { Body }
+import ./sharing
 import ./views/diary_page { DiaryPage }
 import ./views/masthead { Masthead }
 import ./views/nursery { Nursery }
 import ./views/stage { Stage }
 import ./views/wishes { Wishes }
+
+task follow_link { sharing.greet_visitor() }
 
 view Page() {
   <div class="page dark" on.keydown={keys.press(event)}>
@@ -25,6 +29,7 @@ view Page() {
       }
     </main>
     <ConfirmDialog/>
+    <ToastList/>
     <Tooltips delay={700ms}/>
   </div>
 }

@@ -67,8 +67,10 @@ pub fn hatch() {
   dragon = Hatchling.from(@nest, @egg) else return
   saved.add_to_roost(dragon)
   go_back_to("")
-  show(:hatched(dragon))
+  meet(dragon)
 }
+
+pub fn meet(dragon: Hatchling) { show(:hatched(dragon)) }
 
 pub fn breathe_fire() { motion.show_breath() }
 

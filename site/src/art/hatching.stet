@@ -98,3 +98,14 @@ fn draw_breath(pen: Pen, grade: Grade, size: F64, breath: F64) {
     }
   }
 }
+
+pub fn draw_portrait(pen: Pen, body: Body) {
+  paint.backdrop(pen, [rgb(0x2a1d52), rgb(0x8a3f73), rgb(0xe08a6b)])
+  oval(pen, at(480.0, 740.0), 640.0, 190.0, rgb(0x2c1a31))
+  placed(pen, at(480.0, 460.0), scale: 1.6, () => {
+    dragon.draw(pen, body, dragon.skin_for(body.grade(:scales)), Stance {
+      wing_droop: -0.2,
+      wing_spread: 0.9,
+    })
+  })
+}

@@ -69,7 +69,7 @@ pub fn Egg.roll(edit self, direction: Direction) {
 }
 
 pub fn Egg.rolled(self, direction: Direction) -> Egg? {
-  var egg = self
+  var egg = copy self
   egg.roll(direction) catch _ { return none }
   egg
 }

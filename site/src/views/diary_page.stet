@@ -6,19 +6,21 @@ import ../rules/egg { days_to_hatch }
 import ../rules/hatchling { Hatchling }
 import ../rules/organs { Organ }
 import ../saved
+import ../sharing
 import ./emblem { Emblem }
-import ../rules/nests
+import ../rules/nests { Nest }
 
 pub view DiaryPage(dragon: Hatchling) {
   <section class="panel" aria-label="The hatchling">
     <Entries dragon={dragon} key={diary.name(dragon.egg)}/>
     <div class="farewell">
       <button on.click={game.breathe_fire()}><Icon name={icons.flame}/>"Breathe fire"</button>
+      <button on.click={sharing.copy_link(dragon)}><Icon name={icons.link}/>"Copy a link"</button>
       <button on.click={game.visit(game.nest)}>
         <Icon name={icons.egg}/>
         if game.is_untouched { "Raise an egg" } else { "Back to my egg" }
       </button>
-      if nests.Nest.all.get(Int(game.nest) + 1) is some(next) and saved.stars(game.nest) > 0 {
+      if Nest.all.get(Int(game.nest) + 1) is some(next) and saved.stars(game.nest) > 0 {
         <button class="primary" on.click={game.visit(next)}>
           "Next nest"<Icon name={icons.arrow_right}/>
         </button>
