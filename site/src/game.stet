@@ -105,3 +105,13 @@ fn finish_move() {
   @refusal = none
   saved.keep_egg(@nest, @egg)
 }
+
+// Without this, a move in a tab that was left open would erase the nights spent in another.
+task follow_other_tabs {
+  restart on saved.handling_in(@nest)
+
+  if saved.handling_in(@nest) == handling.write(@egg) { return }
+  @egg = saved.egg_in(@nest)
+  @refusal = none
+  motion.settle()
+}

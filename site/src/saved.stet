@@ -23,10 +23,10 @@ pub live roost = @codes.reversed().filter_map(code => Hatchling.from_code(code))
 
 pub fn latest_nest() -> Nest { Nest.from_name(@progress.value.nest) else :hollow }
 
+pub fn handling_in(nest: Nest) -> Text { @progress.value.eggs.get(nest.name) else "" }
+
 // If what's saved breaks the rules, the nest gets a new egg.
-pub fn egg_in(nest: Nest) -> Egg {
-  handling.replay(nest, @progress.value.eggs.get(nest.name) else "") else nest.new_egg()
-}
+pub fn egg_in(nest: Nest) -> Egg { handling.replay(nest, handling_in(nest)) else nest.new_egg() }
 
 pub fn keep_egg(nest: Nest, egg: Egg) {
   @progress.change(it => {

@@ -1,5 +1,5 @@
 import test_tabs { css, role }
-import ./player { open_cave, open_with_egg, picture, play, text_of }
+import ./player { open_cave, open_page, open_with_egg, picture, play, text_of }
 
 with test_tabs
 
@@ -39,4 +39,23 @@ test "a nest shows the stars of its best dragon" {
   tab.click("Next nest")
   tab.click("Nest 2: Crooked Ledge")
   expect tab.count(role(:img, "2 of 3 wishes")) == 1 and tab.count(css("dialog .earned")) == 2
+}
+
+test "two tabs raise the same egg, and neither undoes the other's nights" {
+  first = open_with_egg("E-")
+  second = open_page()
+  play(first, "--")
+  play(second, "-")
+  expect second.is_visible("Day 5 of 10") and first.is_visible("Day 5 of 10")
+}
+
+test "the game goes on when nothing can be saved" {
+  tab = open_with_egg("E---------")
+  tab.set_storage_full(true)
+  play(tab, "N-")
+  tab.click("Hatch the egg")
+  tab.click("Raise an egg")
+  expect tab.is_visible("Day 1 of 10")
+  play(tab, "E-N-S-N-S-N-S-N-")
+  expect tab.is_visible("Day 9 of 10")
 }
