@@ -154,7 +154,10 @@ th .days > .today { background: var(--gold); color: var(--cave) }
 }
 
 /* The ink appears as the shell breaks, so that the diary doesn't give the dragon away. */
-.diary > * { animation: ink 0.8s 2s backwards }
+@media (prefers-reduced-motion: no-preference) {
+  .diary > * { animation: ink 0.8s 2s backwards }
+}
+
 @keyframes ink { from { filter: blur(8px); opacity: 0.15 } }
 
 .diary :is(h2, h3) { color: #8f2a10; font-family: inherit }
@@ -189,10 +192,18 @@ dialog.popup { width: min(50rem, 100vw - 1rem); max-width: none }
 .gallery button:is(:hover, [aria-pressed="true"]) { border-color: var(--gold) }
 .gallery canvas { width: 100%; height: auto }
 
+.help { display: grid; grid-template-columns: repeat(auto-fit, minmax(min(18rem, 100%), 1fr)); gap: 1rem 2rem }
+.help h3 { margin-bottom: 0.25rem }
+
 @media (max-width: 54rem) {
   .page { padding: 0 0.5rem 1rem }
   .masthead h1 { font-size: 1.35rem }
   main { grid-template-columns: minmax(0, 1fr) }
   .panel { padding: 0.75rem }
   .diary { flex: none }
+  .tools button { padding-inline: 0.45rem }
+  .panel .calendar { font-size: 0.72rem }
+  .calendar .emblem { width: 1.15rem }
+  .days { width: 39vw }
+  .total { min-width: 4.4rem }
 }

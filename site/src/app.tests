@@ -75,3 +75,30 @@ test "a night shows the organ that it fed, until dawn" {
   wait(2s)
   expect color_at(tab, tile(4, 3) + at(-11.0, -104.0)).b < 150
 }
+
+test "keys don't reach the egg while the help is open" {
+  tab = open_cave()
+  tab.click("How to play")
+  expect tab.is_visible("How to raise a dragon")
+  play(tab, "E-")
+  tab.press("escape")
+  play(tab, "N")
+  expect picture(tab).contains("column 3, row 2") and tab.is_visible("Day 1 of 10")
+}
+
+test "the page fits a small phone" {
+  tab = open_cave()
+  play(tab, "E--")
+  tab.resize(360, 700)
+  expect not tab.overflows_horizontally(css("html"))
+  expect not tab.overflows_horizontally(css(".calendar"))
+}
+
+test "the lava stands still for someone who asks for less motion" {
+  tab = open_cave()
+  tab.set_reduced_motion(true)
+  wait(500ms)
+  before = hex_at(tab, tile(7, 5))
+  wait(1s)
+  expect hex_at(tab, tile(7, 5)) == before
+}

@@ -2,10 +2,11 @@
 import icons { Icon }
 import ../game
 import ../saved
+import ./help { Help }
 import ./nest_picker { NestPicker }
 import ./roost { Roost }
 
-type Dialog = nests | roost
+type Dialog = nests | roost | help
 
 pub view Masthead() {
   var open: Dialog? = none
@@ -19,11 +20,15 @@ pub view Masthead() {
       <button class="ghost" on.click={@open = :roost}>
         <Icon name={icons.mountain}/>"Roost ({saved.roost.size})"
       </button>
+      <button class="ghost" aria-label="How to play" on.click={@open = :help}>
+        <Icon name={icons.book_open}/><span class="wide-only">"How to play"</span>
+      </button>
     </div>
   </header>
   match @open {
     some(:nests) => <NestPicker on.close={@open = none}/>
     some(:roost) => <Roost on.close={@open = none}/>
+    some(:help) => <Help on.close={@open = none}/>
     none => {}
   }
 }

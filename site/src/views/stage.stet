@@ -27,9 +27,13 @@ fn describe_candling(egg: Egg) -> Text {
   "The egg, held against the lava. {notes.join(" ")}"
 }
 
+// For someone who asks for less motion, each scene stands still at this many seconds in.
+const calm_moment = 4.0
+
 fn draw(pen: Pen) {
   paint.fit_to_canvas(pen)
-  time = motion.seconds
+  is_calm = Window.matches_media("(prefers-reduced-motion: reduce)")
+  time = if is_calm { calm_moment } else { motion.seconds }
   match game.scene {
     :cave => cave_scene.draw(pen, game.egg, motion.lag, pointer.preview, motion.night, time)
     :candling => candling.draw(pen, game.egg, time)

@@ -1,0 +1,38 @@
+import widgets/shortcuts
+import ../keys
+import ./popup { Popup }
+
+pub view Help(on.close) {
+  <Popup title="How to raise a dragon" on.close={on.close()}>
+    <div class="help">
+      <section>
+        <h3>"Roll"</h3>
+        <p>
+          "You have ten days, and four rolls a day. Click a tile, drag the egg or use the arrows. "
+          "Each roll tips the egg a quarter turn, and the badge on a tile shows which organ would "
+          "land underneath. Roll back along today's trail, and you get those rolls back."
+        </p>
+      </section>
+      <section>
+        <h3>"Rest"</h3>
+        <p>
+          "At night, a vent gives its number in heat to the side that's down, and lava gives 1 to "
+          "each side that faces it. A geyser gives 3 on every other night, and sleeps in between. "
+          "An organ takes heat only on its own growth days."
+        </p>
+      </section>
+      <section>
+        <h3>"Hatch"</h3>
+        <p>
+          "To fly, a dragon needs two full-grown wings or two enormous ones, and a tail that got "
+          "some heat. Only enormous wings can lift enormous horns. It walks if a wing is tiny, or "
+          "if one is small and the other enormous. Any other dragon glides."
+        </p>
+      </section>
+      <section>
+        <h3>"Keys"</h3>
+        <shortcuts.Sheet commands={keys.commands}/>
+      </section>
+    </div>
+  </Popup>
+}
