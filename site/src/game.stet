@@ -1,13 +1,16 @@
 // The egg that's being raised, and all that the player can do to it.
 import widgets/dialog
+import ./art/hatching { cracking_seconds }
 import ./motion
 import ./rules/cave { Place }
 import ./rules/egg { Egg, Refusal }
 import ./rules/handling
 import ./rules/hatchling { Hatchling }
 import ./rules/nests { Nest }
+import ./rules/organs { Organ }
 import ./rules/pose { Direction }
 import ./saved
+import ./sound
 
 pub type Scene = cave | candling | hatched(Hatchling)
 
@@ -43,6 +46,7 @@ pub fn roll(direction: Direction) {
   }
 
   motion.show_roll(direction)
+  sound.roll()
   finish_move()
 }
 
@@ -59,6 +63,7 @@ pub fn rest() {
   if @scene != :cave { return }
   @egg.rest() catch _ { return }
   motion.show_night()
+  sound.night(Organ.all.sum(organ => @egg.intake_on(organ, @egg.nights.size)))
   finish_move()
 }
 
@@ -68,6 +73,7 @@ pub fn hatch() {
   saved.add_to_roost(dragon)
   go_back_to("")
   meet(dragon)
+  sound.hatch(cracking_seconds)
 }
 
 pub fn meet(dragon: Hatchling) { show(:hatched(dragon)) }

@@ -59,3 +59,11 @@ test "the game goes on when nothing can be saved" {
   play(tab, "E-N-S-N-S-N-S-N-")
   expect tab.is_visible("Day 9 of 10")
 }
+
+test "a muted page stays muted" {
+  tab = open_page()
+  tab.click("Mute")
+  tab.reload()
+  tab.click("Unmute")
+  expect tab.is_visible("Mute")
+}

@@ -2,6 +2,7 @@
 import icons { Icon }
 import ../game
 import ../saved
+import ../sound
 import ./help { Help }
 import ./nest_picker { NestPicker }
 import ./roost { Roost }
@@ -22,6 +23,13 @@ pub view Masthead() {
       </button>
       <button class="ghost" aria-label="How to play" on.click={@open = :help}>
         <Icon name={icons.book_open}/><span class="wide-only">"How to play"</span>
+      </button>
+      <button
+        class="ghost icon"
+        aria-label={if sound.is_on { "Mute" } else { "Unmute" }}
+        on.click={sound.toggle()}
+      >
+        <Icon name={if sound.is_on { icons.volume_2 } else { icons.volume_x }}/>
       </button>
     </div>
   </header>
