@@ -34,8 +34,18 @@ h2 { font-family: var(--font-heading) }
 .tools { display: flex; flex-wrap: wrap }
 
 main { display: grid; grid-template: auto 1fr / minmax(0, 1fr) var(--panel-width); gap: 0.6rem 1rem }
-.stage canvas { display: block; width: 100%; height: auto; aspect-ratio: 4 / 3; border-radius: 14px; box-shadow: 0 0 0 1px var(--edge) }
-.stage canvas { cursor: pointer; touch-action: none }
+
+.stage canvas {
+  display: block;
+  width: 100%;
+  height: auto;
+  aspect-ratio: 4 / 3;
+  border-radius: 14px;
+  box-shadow: 0 0 0 1px var(--edge);
+  cursor: pointer;
+}
+
+.stage canvas.rolling { touch-action: none }
 
 .panel {
   grid-row: span 2;
@@ -79,7 +89,7 @@ main { display: grid; grid-template: auto 1fr / minmax(0, 1fr) var(--panel-width
 }
 
 .compass button { height: auto; padding: 0; gap: 0; touch-action: manipulation }
-.compass .blocked { border-style: dashed; background: none }
+.compass .blocked { background: none }
 .compass .blocked .arrow { opacity: 0.15 }
 .arrow { display: flex; rotate: var(--turn) }
 .roll-north { grid-area: north; flex-direction: column-reverse; --turn: -90deg }

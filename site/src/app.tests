@@ -29,8 +29,8 @@ test "the shell, the badges and the compass show which way the egg lies" {
   // The green scales are on top now. The blue left wing faces west, and the violet right one east.
   top = color_at(tab, tile(5, 3) + at(0.0, -14.0))
   expect top.g > top.r + 50 and top.g > top.b + 20
-  expect hex_at(tab, tile(4, 3) + at(-38.0, -21.0)) == "62c0f7"
-  expect hex_at(tab, tile(6, 3) + at(-38.0, -21.0)) == "b795ff"
+  expect hex_at(tab, tile(4, 3) + at(-38.0, -19.0)) == "62c0f7"
+  expect hex_at(tab, tile(6, 3) + at(-38.0, -19.0)) == "b795ff"
   expect tab.attribute("Roll west", "data-tip") == "Puts the left wing underneath"
   expect tab.attribute(css(".underneath"), "aria-label") == "Fire gland underneath"
 }

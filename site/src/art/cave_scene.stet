@@ -91,7 +91,7 @@ fn draw_trail(pen: Pen, egg: Egg) {
 }
 
 fn draw_next_rolls(pen: Pen, egg: Egg) {
-  for direction in Direction.all { draw_landing(pen, egg, [direction], 16.0) }
+  for direction in Direction.all { draw_landing(pen, egg, [direction], 18.0) }
 }
 
 // Marks the end of a route with the organ that would be underneath there.

@@ -1,5 +1,6 @@
 // Draws a dragon from its body. It faces the viewer, so its left wing is on the picture's right.
 import browser
+import math { pi }
 import ../rules/body { Body }
 import ../rules/organs { Grade, Organ }
 import ./paint { Pen, curve, dot, glow, mirrored, oval, placed, polygon, shape, stroke }
@@ -54,9 +55,9 @@ pub fn size_of(body: Body, organ: Organ) -> F64 {
 }
 
 pub fn draw(pen: Pen, body: Body, look: Skin, stance: Stance) {
-  draw_tail(pen, size_of(body, :tail), look, stance)
   mirrored(pen, 1.0, () => draw_wing(pen, size_of(body, :left_wing), look, stance))
   mirrored(pen, -1.0, () => draw_wing(pen, size_of(body, :right_wing), look, stance))
+  draw_tail(pen, size_of(body, :tail), look, stance)
   draw_torso(pen, look)
   draw_fire_gland(pen, size_of(body, :fire))
   for side in [-1.0, 1.0] {
@@ -87,7 +88,7 @@ fn tapered(points: [Point], root_radius: F64, tip_radius: F64) -> List<Point> {
   var one_side = List<Point>(), other_side = List<Point>()
   for i in 1..points.size {
     radius = shapes.mix(root_radius, tip_radius, F64(i) / F64(points.size - 1))
-    across = polar((points[i] - points[i - 1]).angle() + 1.5708, radius)
+    across = polar((points[i] - points[i - 1]).angle() + pi / 2.0, radius)
     one_side.push(points[i] + across)
     other_side.push(points[i] - across)
   }

@@ -25,7 +25,7 @@ fn Vector.cross(self, other: Vector) -> Vector {
 
 fn axis(side: Side) -> Vector { Vector { x: F64(side.x), y: F64(side.y), z: F64(side.z) } }
 
-const radius = 41.0
+const radius = 44.0
 const camera_tilt = 0.55
 
 // From the egg's own axes to the screen's, where y points down and z points at the viewer.

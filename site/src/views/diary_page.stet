@@ -12,7 +12,7 @@ import ../rules/nests { Nest }
 
 pub view DiaryPage(dragon: Hatchling) {
   <section class="panel" aria-label="The hatchling">
-    <Entries dragon={dragon} key={diary.name(dragon.egg)}/>
+    <Entries dragon={dragon} key={dragon.code()}/>
     <div class="farewell">
       <button on.click={game.breathe_fire()}><Icon name={icons.flame}/>"Breathe fire"</button>
       <button on.click={sharing.copy_link(dragon)}><Icon name={icons.link}/>"Copy a link"</button>

@@ -18,7 +18,8 @@ pub view Help(on.close) {
         <p>
           "At night, a vent gives its number in heat to the side that's down, and lava gives 1 to "
           "each side that faces it. A geyser gives 3 on every other night, and sleeps in between. "
-          "An organ takes heat only on its own growth days."
+          "An organ takes heat only on its own growth days. Heat makes it bigger, except that "
+          "scales turn from white to green, red and gold."
         </p>
       </section>
       <section>

@@ -58,6 +58,7 @@ pub view Stage() {
   <canvas
     width="960"
     height="720"
+    class.rolling={game.scene == :cave}
     role="img"
     aria-label={@description}
     on.pointerdown={pointer.press(event)}
