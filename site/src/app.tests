@@ -1,6 +1,6 @@
 import test_tabs { css, wait }
 import ./art/shapes { at }
-import ./player { color_at, hex_at, open_cave, picture, play, text_of, tile }
+import ./player { color_at, hex_at, open_cave, open_with_egg, picture, play, text_of, tile }
 
 with test_tabs
 
@@ -101,4 +101,9 @@ test "the lava stands still for someone who asks for less motion" {
   before = hex_at(tab, tile(7, 5))
   wait(1s)
   expect hex_at(tab, tile(7, 5)) == before
+}
+
+test "random clicking never breaks the page" {
+  set_time_limit(120s)
+  open_with_egg(each("", "E---------")).run_random_steps(30)
 }

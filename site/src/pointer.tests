@@ -1,4 +1,4 @@
-import test_tabs { BrowserTab, css, wait }
+import test_tabs { BrowserTab, css, open_blank_tab, wait }
 import ./player { hex_at, on_canvas, open_cave, picture, text_of, tile }
 
 with test_tabs
@@ -44,4 +44,20 @@ test "a drag that ends outside the canvas lets go of the egg" {
   tab.pointer_up()
   point_at_tile(tab, 4, 3)
   expect picture(tab).contains("column 3, row 3")
+}
+
+test "a finger drags the egg out and back, and the rolls are returned" {
+  tab = open_blank_tab()
+  tab.set_frame_rate(4)
+  tab.add_touch_screen()
+  tab.resize(390, 800)
+  tab.visit("/")
+  tab.tap("Set the egg down")
+  (home, away) = (on_canvas(tab, tile(3, 3)), on_canvas(tab, tile(5, 3)))
+  tab.finger_down(css(".stage canvas"), home.x, home.y)
+  tab.finger_move(css(".stage canvas"), away.x, away.y)
+  expect text_of(tab, ".rolls") == "2 rolls left"
+  tab.finger_move(css(".stage canvas"), home.x, home.y)
+  tab.finger_up()
+  expect text_of(tab, ".rolls") == "4 rolls left"
 }

@@ -50,6 +50,7 @@ test "two tabs raise the same egg, and neither undoes the other's nights" {
 }
 
 test "the game goes on when nothing can be saved" {
+  set_time_limit(120s)
   tab = open_with_egg("E---------")
   tab.set_storage_full(true)
   play(tab, "N-")

@@ -69,6 +69,7 @@ pub data Night { place: Place, pose: Pose, from_below: Heat, lava: List<Directio
 pub fn Cave.night(self, number: Int, place: Place, pose: Pose) -> Night {
   claim result.place == place and result.pose == pose
   claim result.from_below == @at(place).heat(number)
+  claim every way: Direction { result.lava.has(way) == (@at(place.next(way)) == :lava) }
 
   lava = Direction.all.filter(direction => @at(place.next(direction)) == :lava)
   Night { place, pose, from_below: @at(place).heat(number), lava }

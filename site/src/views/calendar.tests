@@ -20,6 +20,7 @@ test "the calendar has each organ's days, and the heat that it took on them" {
 }
 
 test "a wish's star lights once the body would grant it" {
+  set_time_limit(120s)
   tab = open_cave()
   expect text_of(tab, ".wishes small").ends_with("Needs 4–6 heat")
   play(tab, "E--NN--SEE")

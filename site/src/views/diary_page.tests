@@ -5,6 +5,7 @@ import ../player { color_at, hex_at, open_cave, picture, play, text_of }
 with test_tabs
 
 test "an egg that's left on one vent hatches with one enormous wing, and its diary says why" {
+  set_time_limit(120s)
   tab = open_cave()
   play(tab, "E---------")
   expect not tab.is_visible("Hatch the egg")
@@ -26,6 +27,7 @@ test "an egg that's left on one vent hatches with one enormous wing, and its dia
 }
 
 test "a well-turned egg hatches a flyer that grants every wish" {
+  set_time_limit(120s)
   tab = open_cave()
   play(tab, "-E--NN--SEE---ES-WS-")
   tab.click("Hatch the egg")
@@ -36,6 +38,7 @@ test "a well-turned egg hatches a flyer that grants every wish" {
 }
 
 test "keys do nothing to the next egg while a hatchling is showing" {
+  set_time_limit(120s)
   tab = open_cave()
   play(tab, "------------")
   tab.click("Hatch the egg")

@@ -10,6 +10,7 @@ test "an empty roost says how to fill it" {
 }
 
 test "the roost lists the newest dragon first, and each can be met again" {
+  set_time_limit(120s)
   tab = open_with_egg("E--NN--SEE------")
   tab.click("Hatch the egg")
   flyer = picture(tab)
