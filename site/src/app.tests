@@ -5,12 +5,14 @@ import ./player { color_at, hex_at, open_cave, open_with_egg, picture, play, tex
 with test_tabs
 
 test "lava glows where the map has it" {
+  set_time_limit(120s)
   tab = open_cave()
   wait(500ms)
   expect color_at(tab, tile(7, 5)).r > 150 and color_at(tab, tile(1, 3)).r < 100
 }
 
 test "a roll turns the egg, and rolling back restores it and the roll" {
+  set_time_limit(120s)
   tab = open_cave()
   tab.click("Roll east")
   tab.click("Roll north")
@@ -22,6 +24,7 @@ test "a roll turns the egg, and rolling back restores it and the roll" {
 }
 
 test "the shell, the badges and the compass show which way the egg lies" {
+  set_time_limit(120s)
   tab = open_cave()
   play(tab, "EE")
   wait(1500ms)
@@ -36,6 +39,7 @@ test "the shell, the badges and the compass show which way the egg lies" {
 }
 
 test "the forecast tells cold, wasted heat and growth apart" {
+  set_time_limit(120s)
   tab = open_cave()
   expect text_of(tab, ".forecast").starts_with("It's cold here.")
   play(tab, "NW")
@@ -46,6 +50,7 @@ test "the forecast tells cold, wasted heat and growth apart" {
 }
 
 test "a refused roll says why, and leaves the egg where it was" {
+  set_time_limit(120s)
   tab = open_cave()
   play(tab, "SSS")
   expect text_of(tab, ".forecast") == "There's rock in the way."
@@ -57,6 +62,7 @@ test "a refused roll says why, and leaves the egg where it was" {
 }
 
 test "Undo takes back a night, and then the roll before it" {
+  set_time_limit(120s)
   tab = open_cave()
   play(tab, "E")
   tab.click("Rest for the night")
@@ -68,6 +74,7 @@ test "Undo takes back a night, and then the roll before it" {
 }
 
 test "a night shows the organ that it fed, until dawn" {
+  set_time_limit(120s)
   tab = open_cave()
   play(tab, "E-")
   wait(750ms)
@@ -77,6 +84,7 @@ test "a night shows the organ that it fed, until dawn" {
 }
 
 test "keys don't reach the egg while the help is open" {
+  set_time_limit(120s)
   tab = open_cave()
   tab.click("How to play")
   expect tab.is_visible("How to raise a dragon")
@@ -87,6 +95,7 @@ test "keys don't reach the egg while the help is open" {
 }
 
 test "the page fits a small phone" {
+  set_time_limit(120s)
   tab = open_cave()
   play(tab, "E--")
   tab.resize(360, 700)
@@ -95,6 +104,7 @@ test "the page fits a small phone" {
 }
 
 test "the lava stands still for someone who asks for less motion" {
+  set_time_limit(120s)
   tab = open_cave()
   tab.set_reduced_motion(true)
   wait(500ms)

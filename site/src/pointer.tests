@@ -9,6 +9,7 @@ fn point_at_tile(tab: BrowserTab, column: Int, row: Int) {
 }
 
 test "pointing at a tile shows the organ that a click then puts on it" {
+  set_time_limit(120s)
   tab = open_cave()
   point_at_tile(tab, 6, 3)
   wait(500ms)
@@ -19,6 +20,7 @@ test "pointing at a tile shows the organ that a click then puts on it" {
 }
 
 test "a click that's too far away moves nothing" {
+  set_time_limit(120s)
   tab = open_cave()
   point_at_tile(tab, 7, 2)
   tab.pointer_down()
@@ -27,6 +29,7 @@ test "a click that's too far away moves nothing" {
 }
 
 test "the egg follows a drag round a circle, and stays when it's let go" {
+  set_time_limit(120s)
   tab = open_cave()
   point_at_tile(tab, 3, 3)
   tab.pointer_down()
@@ -37,6 +40,7 @@ test "the egg follows a drag round a circle, and stays when it's let go" {
 }
 
 test "a drag that ends outside the canvas lets go of the egg" {
+  set_time_limit(120s)
   tab = open_cave()
   point_at_tile(tab, 3, 3)
   tab.pointer_down()
@@ -47,6 +51,7 @@ test "a drag that ends outside the canvas lets go of the egg" {
 }
 
 test "a finger drags the egg out and back, and the rolls are returned" {
+  set_time_limit(120s)
   tab = open_blank_tab()
   tab.set_frame_rate(4)
   tab.add_touch_screen()

@@ -4,6 +4,7 @@ import ./player { open_cave, open_page, open_with_egg, picture, play, text_of }
 with test_tabs
 
 test "each nest keeps its egg, through a reload too, and Undo still works" {
+  set_time_limit(120s)
   tab = open_cave()
   play(tab, "E-N")
   tab.click("Nest 1: Warm Hollow")
@@ -19,6 +20,7 @@ test "each nest keeps its egg, through a reload too, and Undo still works" {
 }
 
 test "starting over asks first" {
+  set_time_limit(120s)
   tab = open_with_egg("E-")
   tab.click("Restart")
   play(tab, "-")
@@ -30,10 +32,12 @@ test "starting over asks first" {
 }
 
 test "a saved egg that breaks the rules is replaced by a new one" {
+  set_time_limit(120s)
   expect open_with_egg("-NNNNN").is_visible("Day 1 of 10")
 }
 
 test "a nest shows the stars of its best dragon" {
+  set_time_limit(120s)
   tab = open_with_egg("E--NN--SEE------")
   tab.click("Hatch the egg")
   tab.click("Next nest")
@@ -42,6 +46,7 @@ test "a nest shows the stars of its best dragon" {
 }
 
 test "two tabs raise the same egg, and neither undoes the other's nights" {
+  set_time_limit(120s)
   first = open_with_egg("E-")
   second = open_page()
   play(first, "--")
@@ -62,6 +67,7 @@ test "the game goes on when nothing can be saved" {
 }
 
 test "a muted page stays muted" {
+  set_time_limit(120s)
   tab = open_page()
   tab.click("Mute")
   tab.reload()

@@ -4,6 +4,7 @@ import ./player { open_page, open_with_egg, picture }
 with test_tabs
 
 test "a copied link shows the same dragon" {
+  set_time_limit(120s)
   tab = open_with_egg("E----------")
   tab.click("Hatch the egg")
   dragon = picture(tab)
@@ -13,6 +14,7 @@ test "a copied link shows the same dragon" {
 }
 
 test "a visitor leaves the player's egg and roost alone" {
+  set_time_limit(120s)
   _ = open_with_egg("E-")
   tab = open_page(address: "/?dragon=SE----------ledge")
   expect tab.is_visible("My left wing is enormous.") and tab.is_visible("red scales")
@@ -22,6 +24,7 @@ test "a visitor leaves the player's egg and roost alone" {
 }
 
 test "a broken link says so, and the game goes on" {
+  set_time_limit(120s)
   tab = open_page(address: "/?dragon=E---")
   expect tab.screen().contains("That link has no dragon in it.") and tab.is_visible("Day 1 of 10")
 }

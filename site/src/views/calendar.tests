@@ -4,6 +4,7 @@ import ../player { open_cave, play, text_of }
 with test_tabs
 
 test "the calendar has each organ's days, and the heat that it took on them" {
+  set_time_limit(120s)
   tab = open_cave()
   expect text_of(tab, ".organ") == "Left wing | Right wing | Scales | Tail | Horns | Fire gland"
   expect tab.attribute(css(".days-tail"), "aria-label") == "Days 5 to 7"

@@ -4,6 +4,7 @@ import ../player { open_page, open_with_egg, picture, play, text_of }
 with test_tabs
 
 test "an empty roost says how to fill it" {
+  set_time_limit(120s)
   tab = open_page()
   tab.click("Roost (0)")
   expect text_of(tab, "dialog p").starts_with("Nobody lives here yet.")

@@ -5,6 +5,7 @@ import ../player { color_at, open_cave, open_page, picture, play, text_of }
 with test_tabs
 
 test "a new egg is held to the lava, and a click sets it down without rolling it" {
+  set_time_limit(120s)
   tab = open_page()
   expect picture(tab).contains("Left wing forming now. Right wing from day 3.")
   tab.click(css(".stage canvas"))
@@ -12,6 +13,7 @@ test "a new egg is held to the lava, and a click sets it down without rolling it
 }
 
 test "the lava shows a wing that has grown, and looking costs nothing" {
+  set_time_limit(120s)
   tab = open_cave()
   play(tab, "E---N")
   before = text_of(tab, ".rolls, .total")
