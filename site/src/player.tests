@@ -17,9 +17,13 @@ pub fn open_cave() -> BrowserTab {
 
 // Opens the page with an egg in the first nest that has already had these moves.
 pub fn open_with_egg(moves: Str) -> BrowserTab {
+  open_with_progress(`{"eggs": {"hollow": "` + moves + `"}}`)
+}
+
+pub fn open_with_progress(saved_json: Str) -> BrowserTab {
   tab = open_blank_tab()
   tab.set_frame_rate(4)
-  tab.store(:local, "dragon-egg", `{"eggs": {"hollow": "` + moves + `"}}`)
+  tab.store(:local, "dragon-egg", saved_json)
   tab.visit("/")
   tab
 }

@@ -1,5 +1,5 @@
 import test_tabs { css, role }
-import ./player { open_cave, open_page, open_with_egg, picture, play, text_of }
+import ./player { open_cave, open_page, open_with_egg, open_with_progress, picture, play, text_of }
 
 with test_tabs
 
@@ -38,7 +38,9 @@ test "a saved egg that breaks the rules is replaced by a new one" {
 
 test "a nest shows the stars of its best dragon" {
   set_time_limit(120s)
-  tab = open_with_egg("E--NN--SEE------")
+  tab = open_with_progress(
+    `{"eggs": {"hollow": "E--NN--SEE------"}, "roost": ["----------hollow"]}`
+  )
   tab.click("Hatch the egg")
   tab.click("Next nest")
   tab.click("Nest 2: Crooked Ledge")

@@ -1,6 +1,8 @@
 import test_tabs { css, wait }
 import ../art/shapes { at }
-import ../player { color_at, open_cave, open_page, picture, play, text_of }
+import ../player {
+  color_at, open_cave, open_page, open_with_progress, picture, play, text_of, tile,
+}
 
 with test_tabs
 
@@ -27,4 +29,15 @@ test "the lava shows a wing that has grown, and looking costs nothing" {
   play(tab, "-")
   tab.click("Set the egg down")
   expect text_of(tab, ".rolls, .total") == before
+}
+
+test "a geyser is drawn awake on just the days when it will blow" {
+  set_time_limit(120s)
+  tab = open_with_progress(`{"nest": "geysers", "eggs": {"geysers": "E"}}`)
+  (odd, even) = (tile(1, 4) + at(20.0, 8.0), tile(2, 2) + at(20.0, 8.0))
+  wait(500ms)
+  expect color_at(tab, odd).r > 200 and color_at(tab, even).r < 100
+  play(tab, "-")
+  wait(2s)
+  expect color_at(tab, odd).r < 100 and color_at(tab, even).r > 200
 }
