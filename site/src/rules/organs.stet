@@ -64,11 +64,7 @@ pub fn Organ.total_intake(self, days: Days, nights: [Night]) -> Int {
   claim result == heat_on_side_during(@side, days, nights)
 
   var total = 0
-  for i, night in nights {
-    invariant total == heat_on_side_during(@side, days, nights[..i])
-
-    total += @intake(days, i + 1, night)
-  }
+  for i, night in nights { total += @intake(days, i + 1, night) }
 
   total
 }
