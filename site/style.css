@@ -155,7 +155,6 @@ th .days > .today { background: var(--gold); color: var(--cave) }
   overflow-y: auto;
   padding: 1rem;
   border-radius: var(--radius);
-  outline: none;
   background: #f6e8cd;
   box-shadow: inset 0 0 2.5rem #c9975855;
   color: #3a2419;
@@ -170,7 +169,7 @@ th .days > .today { background: var(--gold); color: var(--cave) }
 
 @keyframes ink { from { filter: blur(8px); opacity: 0.15 } }
 
-.diary :is(h2, h3) { color: #8f2a10; font-family: inherit }
+.diary :is(h2, h3) { color: #8f2a10; font-family: inherit; outline: none }
 .diary hgroup p { color: inherit; font-style: italic }
 .decision { padding-bottom: 0.7rem; border-bottom: 1px solid #c9a878; font-size: 1.15rem; font-style: italic }
 .diary :is(ul, ol) { display: grid; gap: 0.55rem; margin: 0; padding: 0 }
@@ -205,12 +204,18 @@ dialog.popup { width: min(50rem, 100vw - 1rem); max-width: none }
 .help { display: grid; grid-template-columns: repeat(auto-fit, minmax(min(18rem, 100%), 1fr)); gap: 1rem 2rem }
 .help h3 { margin-bottom: 0.25rem }
 
+@media (max-height: 45rem) {
+  .panel { gap: 0.5rem; padding-block: 0.6rem }
+  .calendar :is(th, td) { padding-block: 0.25rem }
+}
+
 @media (max-width: 54rem) {
   .page { padding: 0 0.5rem 1rem }
   .masthead h1 { font-size: 1.35rem }
   main { grid-template-columns: minmax(0, 1fr) }
   .panel { padding: 0.75rem }
   .diary { flex: none }
+  .farewell { order: -1 }
   .tools button { padding-inline: 0.45rem }
   .panel .calendar { font-size: 0.72rem }
   .calendar .emblem { width: 1.15rem }

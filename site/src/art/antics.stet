@@ -20,7 +20,7 @@ pub fn at_age(body: Body, age: F64) -> Antic {
   var antic = match body.gait() {
     :fly => fly(time)
     :glide => glide(body, time)
-    :walk => waddle(body, nest + at(110.0 * (time * 0.5).sin(), 0.0), time)
+    :walk => waddle(body, nest + at(90.0 * (time * 0.5).sin(), 0.0), time)
   }
 
   // It eases out of the stretch, and steps back from the viewer to give itself room.

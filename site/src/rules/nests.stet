@@ -28,7 +28,7 @@ pub table Nest | title: Str      | advice: Str {
   hollow       | "Warm Hollow"   | "Two nights on a good vent make an organ full-grown."
   ledge        | "Crooked Ledge" | "Roll in a small circle to come home with another side down."
   pools        | "Ember Pools"   | "Lava warms any side that faces it, even one you'd keep cold."
-  narrows      | "The Narrows"   | "Between two lava flows, three sides are warm at once."
+  narrows      | "The Narrows"   | "A vent between two lava flows warms three sides."
   geysers      | "Geyser Field"  | "A geyser blows on every other night, so keep moving."
   caldera      | "The Caldera"   | "There's hardly a spark to spare. Use vents and lava together."
 }

@@ -32,8 +32,9 @@ pub view DiaryPage(dragon: Hatchling) {
 view Entries(dragon: Hatchling) {
   live body = dragon.body()
 
-  <article class="diary" tabindex="0" autofocus aria-label="Diary">
-    <hgroup><p>"The diary of"</p><h2>{diary.name(dragon.egg)}</h2></hgroup>
+  <article class="diary" tabindex="0" aria-label="Diary">
+    // Focusing the whole diary would scroll a phone away from the hatching.
+    <hgroup><p>"The diary of"</p><h2 tabindex="-1" autofocus>{diary.name(dragon.egg)}</h2></hgroup>
     <p class="decision">{diary.decision(@body.build())}</p>
     <ul>
       // The most striking organ comes first.

@@ -1,6 +1,6 @@
 import test_tabs { css, wait }
 import ../art/shapes { at }
-import ../player { color_at, hex_at, open_cave, picture, play, text_of }
+import ../player { color_at, hex_at, open_cave, open_with_egg, picture, play, text_of }
 
 with test_tabs
 
@@ -47,4 +47,14 @@ test "keys do nothing to the next egg while a hatchling is showing" {
   tab.click(css(".stage canvas"))
   tab.click("Raise an egg")
   expect tab.is_disabled("Undo")
+}
+
+test "on a phone, the hatching stays in view when the diary takes the focus" {
+  set_time_limit(120s)
+  tab = open_with_egg("E----------")
+  tab.resize(390, 700)
+  tab.click("Hatch the egg")
+  wait(500ms)
+  expect tab.is_focused(css(".diary h2"))
+  expect tab.bounding_box(css(".stage canvas")).y >= 0.0
 }

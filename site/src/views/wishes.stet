@@ -6,8 +6,8 @@ import ../rules/nests { Nest, Wish }
 fn recipe(nest: Nest, wish: Wish) -> Text {
   has_heavy_horns = nest.wishes().has(:organ(:horns, :enormous))
   match wish {
-    :gait(:fly) if has_heavy_horns => "Both wings 7+, and a tail of 1+"
-    :gait(:fly) => "Both wings 4–6, and a tail of 1+"
+    :gait(:fly) if has_heavy_horns => "Both wings 7+, tail 1+"
+    :gait(:fly) => "Both wings 4–6, tail 1+"
     :gait(:glide) => "Two small wings will do"
     :gait(:walk) => "Keep a wing cold"
     :organ(_, grade) => "Needs {grade.heat_range()} heat"
