@@ -13,6 +13,11 @@ pub fn Tile.is_open(self) -> Bool { self is not :rock | :lava }
 
 // The heat that this tile gives to whatever lies on it.
 pub fn Tile.heat(self, night: Int) -> Heat {
+  claim if self is :vent(number) { result == number }
+  claim if self == :floor { result == 0 }
+  claim if self == :geyser(true) and night >= 1 { result == 3 * (night % 2) }
+  claim if self == :geyser(false) and night >= 1 { result == 3 - 3 * (night % 2) }
+
   match self {
     :vent(heat) => heat
     :geyser(on_odd_nights) => if on_odd_nights == (night % 2 == 1) { 3 } else { 0 }

@@ -20,20 +20,34 @@ pub type Egg {
   pub readonly nights: List<Night> = [],
 }
   claim @cave.at(@place) != :lava and @cave.at(@place) != :rock
-  claim @trail.size <= rolls_a_day
-  claim @nights.size <= days_to_hatch
+  // The claims in this file spell out their numbers, so that a slip in a constant breaks them.
+  claim @trail.size <= 4
+  claim @nights.size <= 10
 
-pub fn Egg.new(cave: Cave, calendar: Calendar) -> Egg { Egg { cave, calendar, place: cave.start } }
+pub fn Egg.new(cave: Cave, calendar: Calendar) -> Egg {
+  claim result.cave == cave and result.calendar == calendar and result.place == cave.start
+  claim result.trail.is_empty() and result.nights.is_empty()
+
+  Egg { cave, calendar, place: cave.start }
+}
 
 pub fn Egg.day(self) -> Int { @nights.size + 1 }
 
-pub fn Egg.is_ready(self) -> Bool { @nights.size == days_to_hatch }
+pub fn Egg.is_ready(self) -> Bool {
+  claim result == (@nights.size == 10)
+
+  @nights.size == days_to_hatch
+}
 
 pub fn Egg.rolls_left(self) -> Int {
   if @is_ready() { 0 } else { rolls_a_day - @trail.size }
 }
 
-pub fn Egg.is_forming(self, organ: Organ) -> Bool { @calendar.of(organ).has(@day()) }
+pub fn Egg.is_forming(self, organ: Organ) -> Bool {
+  claim result == (@calendar.of(organ).first <= @nights.size + 1 <= @calendar.of(organ).last)
+
+  @calendar.of(organ).has(@day())
+}
 
 pub fn Egg.is_way_back(self, direction: Direction) -> Bool { @trail.last() == direction.opposite() }
 
@@ -48,6 +62,20 @@ pub fn Egg.obstacle_at(self, place: Place) -> Refusal? {
 }
 
 pub fn Egg.refusal(self, direction: Direction) -> Refusal? {
+  spec ahead = @cave.at(@place.next(direction))
+  spec has_a_roll = @trail.size < 4 or @trail.last() == direction.opposite()
+
+  claim (result is none) == (@nights.size < 10 and ahead != :rock and ahead != :lava and has_a_roll)
+
+  // The reason that the player is given is a true one.
+  claim match result {
+    some(:ready_to_hatch) => @nights.size == 10
+    some(:rock) => ahead == :rock
+    some(:lava) => ahead == :lava
+    some(:out_of_rolls) => not has_a_roll
+    none => true
+  }
+
   if @obstacle_at(@place.next(direction)) is some(obstacle) { return obstacle }
   if @rolls_left() > 0 or @is_way_back(direction) { none } else { :out_of_rolls }
 }
@@ -59,8 +87,18 @@ pub fn Egg.roll(edit self, direction: Direction) {
   claim if succeeds { @pose == (old @pose).rolled(direction) }
   claim if succeeds { @place == (old @place).next(direction) }
 
-  // Passing over a vent warms nothing.
-  claim @nights == old @nights and @calendar == old @calendar
+  // A roll is spent, unless it goes back over the latest one, which is then returned.
+  claim if succeeds {
+    if (old @trail).last() == direction.opposite() {
+      @trail + [direction.opposite()] == old @trail
+    } else {
+      @trail == old @trail + [direction]
+    }
+  }
+
+  // Nothing else changes, so passing over a vent warms nothing.
+  claim @cave == old @cave and @calendar == old @calendar
+  claim @nights == old @nights and @earlier_trails == old @earlier_trails
 
   if @refusal(direction) is some(refusal) { fail refusal }
   if @is_way_back(direction) { _ = @trail.pop() } else { @trail.push(direction) }
@@ -84,9 +122,20 @@ pub proof fn any_roll_can_be_rolled_back(egg: Egg, direction: Direction) {
 }
 
 // The night that the egg will have if it's left where it is.
-pub fn Egg.tonight(self) -> Night { @cave.night(@day(), @place, @pose) }
+pub fn Egg.tonight(self) -> Night {
+  claim result.place == @place and result.pose == @pose
+  claim result.heat_on(@pose.down()) == @cave.at(@place).heat(@nights.size + 1)
+  claim result.heat_on(@pose.up) == 0
+  claim every way: Direction {
+    result.heat_on(@pose.facing(way)) == if @cave.at(@place.next(way)) == :lava { 1 } else { 0 }
+  }
+
+  @cave.night(@day(), @place, @pose)
+}
 
 pub fn Egg.intake_tonight(self, organ: Organ) -> Heat {
+  claim result == if @is_forming(organ) { @tonight().heat_on(organ.side) } else { 0 }
+
   organ.intake(@calendar.of(organ), @day(), @tonight())
 }
 
@@ -108,6 +157,13 @@ pub fn Egg.rest(edit self) {
   claim fails == (old self).is_ready()
   claim if fails { identical(self, old self) }
   claim @place == old @place and @pose == old @pose
+  claim @cave == old @cave and @calendar == old @calendar
+
+  // The past is only added to, and the new day has all its rolls.
+  claim if succeeds { @nights == old @nights + [(old self).tonight()] }
+  claim if succeeds {
+    @earlier_trails == old @earlier_trails + [old @trail] and @trail.is_empty()
+  }
 
   // Each organ gets just what was forecast.
   claim if succeeds {
