@@ -23,6 +23,8 @@ pub type Egg {
   // The claims in this file spell out their numbers, so that a slip in a constant breaks them.
   claim @trail.size <= 4
   claim @nights.size <= 10
+  // A trail never doubles back, since going back shortens it instead.
+  claim every i in 1..@trail.size { @trail[i] != @trail[i - 1].opposite() }
 
 pub fn Egg.new(cave: Cave, calendar: Calendar) -> Egg {
   claim result.cave == cave and result.calendar == calendar and result.place == cave.start
@@ -180,6 +182,12 @@ pub fn Egg.rest(edit self) {
   if @is_ready() { fail Refusal.ready_to_hatch }
   @nights.push(@tonight())
   @earlier_trails.push(replace(edit @trail, []))
+}
+
+pub fn Egg.rested(self) -> Egg? {
+  var egg = copy self
+  egg.rest() catch _ { return none }
+  egg
 }
 
 // Returns the fewest rolls that bring the egg to a place today. They may begin by going back.

@@ -46,6 +46,22 @@ test "a new day has four rolls, and going back along yesterday's trail spends th
   expect egg.rolls_left() == 2 and egg.pose == Pose()
 }
 
+test "a winding path that took three days is retraced in two" {
+  var egg = new_egg()
+  days: List<List<Direction>> = [
+    [:east, :south, :south], [:east, :south], [:east, :north],
+    [:south, :west, :north, :west], [:north, :north, :west],
+  ]
+
+  for day, trail in days {
+    expect (egg.pose == Pose()) == (day == 0)
+    for direction in trail { egg.roll(direction) }
+    egg.rest()
+  }
+
+  expect egg.pose == Pose() and egg.place == new_egg().place
+}
+
 test "a route goes round obstacles, and no further than a day's rolls" {
   expect new_egg().route_to(Place { column: 2, row: 2 }) == some([:east, :south, :south, :east])
   expect new_egg().route_to(Place { column: 5, row: 0 }) is none

@@ -79,12 +79,12 @@ pub fn Pose.rolled(self, direction: Direction) -> Pose {
 }
 
 // The same path, walked from its far end.
-spec fn way_back(path: [Direction]) -> [Direction] {
+pub spec fn way_back(path: [Direction]) -> [Direction] {
   first = path.first() else return []
   way_back(path[1..]) + [first.opposite()]
 }
 
-spec fn after(pose: Pose, path: [Direction]) -> Pose {
+pub spec fn after(pose: Pose, path: [Direction]) -> Pose {
   first = path.first() else return pose
   after(pose.rolled(first), path[1..])
 }
