@@ -1,8 +1,23 @@
-import test_tabs { css, wait }
-import ./art/shapes { at }
+import test_tabs { BrowserTab, TestColor, css, wait }
+import ./art/emblems
+import ./art/shapes { Color, at }
 import ./player { color_at, hex_at, open_cave, open_with_egg, picture, play, text_of, tile }
+import ./rules/organs { Organ }
 
 with test_tabs
+
+// The organ whose color is on top of an egg on this tile.
+fn organ_on_top(tab: BrowserTab, column: Int, row: Int) -> Organ? {
+  // The organ's dark sign may cover either of these spots.
+  seen = [at(-18.0, -34.0), at(0.0, -20.0)].map(spot => color_at(tab, tile(column, row) + spot))
+  Organ.all.first_where(organ => seen.any(color => is_near(color, emblems.color_of(organ))))
+}
+
+// The shell's shine pales a color a little. Any two organs' colors differ by over twice this much.
+fn is_near(seen: TestColor, paint: Color) -> Bool {
+  gaps = [F64(seen.r) - paint.red, F64(seen.g) - paint.green, F64(seen.b) - paint.blue]
+  gaps.all(gap => gap.abs() < 32.0)
+}
 
 test "lava glows where the map has it" {
   set_time_limit(120s)
@@ -36,6 +51,22 @@ test "the shell, the badges and the compass show which way the egg lies" {
   expect hex_at(tab, tile(6, 3) + at(-38.0, -19.0)) == "b795ff"
   expect tab.attribute("Roll west", "data-tip") == "Puts the left wing underneath"
   expect tab.attribute(css(".underneath"), "aria-label") == "Fire gland underneath"
+}
+
+test "the egg shows the right side on top at each tile of a winding route" {
+  set_time_limit(120s)
+  tab = open_cave()
+  wait(500ms)
+  play(tab, "NESE")
+
+  // The picture is this far behind, so it catches up by a whole roll in each frame.
+  for (column, row, organ) in [(3, 2, Organ.tail), (4, 2, :right_wing), (4, 3, :fire)] {
+    wait(250ms)
+    expect organ_on_top(tab, column, row) == organ
+  }
+
+  wait(1s)
+  expect organ_on_top(tab, 5, 3) == :horns
 }
 
 test "the forecast tells cold, wasted heat and growth apart" {

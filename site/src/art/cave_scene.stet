@@ -4,7 +4,7 @@ import math { pi }
 import ../rules/cave { Place }
 import ../rules/egg { Egg }
 import ../rules/organs { Organ }
-import ../rules/pose { Direction }
+import ../rules/pose { Direction, after }
 import ./emblems
 import ./mother
 import ./nightfall
@@ -60,8 +60,14 @@ fn draw_heat_from_lava(pen: Pen, egg: Egg, time: F64) {
 
 // Rolling back restores the pose, so the picture needs no copy of where the egg was.
 fn where_shown(egg: Egg, lag: Lag) -> (Point, Tumble) {
+  // The rolls that are still to be shown turn the picture's egg into the real one, in their order.
+  claim after(result.1.pose, lag.rolls) == egg.pose
+  claim if lag.rolls.first() is some(first) { result.1.direction == first }
+
   var place = egg.place, pose = egg.pose
-  for direction in reverse lag.rolls {
+  for i, direction in reverse lag.rolls {
+    invariant after(pose, lag.rolls[i..]) == egg.pose
+
     place = place.next(direction.opposite())
     pose = pose.rolled(direction.opposite())
   }
