@@ -3,7 +3,8 @@ import ./body { Body, Build, adjective }
 import ./cave { Night }
 import ./egg { Egg }
 import ./handling
-import ./organs { Days, Organ }
+import ./organs { Days, Organ, heat_on_side_during }
+import ./pose { Side }
 
 // Joins words as in "1, 2 and 3".
 pub fn listed(words: [Text]) -> Text {
@@ -14,15 +15,67 @@ pub fn listed(words: [Text]) -> Text {
 // One night's heat on one side.
 type Warming { night: Int, heat: Int, is_from_below: Bool }
 
+spec fn really_happened(warming: Warming, egg: Egg, side: Side) -> Bool {
+  night = egg.nights.get(warming.night - 1) else return false
+  warming.heat == night.heat_on(side)
+    and warming.heat > 0
+    and warming.is_from_below == (side == night.pose.up.opposite())
+}
+
+spec fn heat_during(days: Days, all: [Warming]) -> Int {
+  all.filter(warming => days.has(warming.night)).sum(warming => warming.heat)
+}
+
 fn warmings(egg: Egg, organ: Organ) -> List<Warming> {
+  spec days = egg.calendar.of(organ)
+
+  claim every warming: Warming {
+    result.has(warming) == really_happened(warming, egg, organ.side)
+  }
+
+  claim heat_during(days, result) == heat_on_side_during(organ.side, days, egg.nights)
+
   var found = List<Warming>()
   for i, night in egg.nights {
+    invariant every warming: Warming {
+      found.has(warming) == (warming.night <= i and really_happened(warming, egg, organ.side))
+    }
+
+    invariant heat_during(days, found) == heat_on_side_during(organ.side, days, egg.nights[..i])
+
     heat = night.heat_on(organ.side)
     is_from_below = night.pose.down() == organ.side
     if heat > 0 { found.push(Warming { night: i + 1, heat, is_from_below }) }
   }
 
   found
+}
+
+// The nights that warmed an organ's side before, during and after its growth days.
+type Account { early: List<Warming>, taken: List<Warming>, late: List<Warming> }
+
+fn account(egg: Egg, organ: Organ) -> Account {
+  spec first = egg.calendar.of(organ).first
+  spec last = egg.calendar.of(organ).last
+
+  // Nothing is made up or left out, and each night is told under the right heading.
+  claim every warming: Warming {
+    happened = really_happened(warming, egg, organ.side)
+    result.early.has(warming) == (happened and warming.night < first)
+      and result.taken.has(warming) == (happened and first <= warming.night <= last)
+      and result.late.has(warming) == (happened and warming.night > last)
+  }
+
+  // The diary's figures never disagree with the body that they explain.
+  claim result.taken.sum(warming => warming.heat) == egg.heat(organ)
+
+  days = egg.calendar.of(organ)
+  all = warmings(egg, organ)
+  Account {
+    early: all.filter(warming => warming.night < days.first),
+    taken: all.filter(warming => days.has(warming.night)),
+    late: all.filter(warming => warming.night > days.last),
+  }
 }
 
 fn on_nights(some_warmings: [Warming]) -> Text {
@@ -49,10 +102,7 @@ pub fn verdict(body: Body, organ: Organ) -> Text {
 // Why an organ turned out as it did, and what heat was wasted on its side.
 pub fn explanation(egg: Egg, organ: Organ) -> Text {
   days = egg.calendar.of(organ)
-  all = warmings(egg, organ)
-  taken = all.filter(warming => days.has(warming.night))
-  early = all.filter(warming => warming.night < days.first)
-  late = all.filter(warming => warming.night > days.last)
+  Account { early, taken, late } = account(egg, organ)
 
   subject = if organ.is_plural { "They" } else { "It" }
   var text = "{subject} formed at the egg's {organ.side.label} on days {days.first} to {days.last}"
