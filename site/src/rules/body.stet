@@ -19,7 +19,16 @@ pub fn Body.inside(egg: Egg) -> Body {
   }
 }
 
-pub fn Body.grade(self, organ: Organ) -> Grade { grade_for(@heat.of(organ)) }
+pub fn Body.grade(self, organ: Organ) -> Grade {
+  claim match result {
+    :tiny => @heat.of(organ) <= 0
+    :small => 1 <= @heat.of(organ) <= 3
+    :full => 4 <= @heat.of(organ) <= 6
+    :enormous => @heat.of(organ) >= 7
+  }
+
+  grade_for(@heat.of(organ))
+}
 
 // Heat changes the color of the scales, and the size of everything else.
 pub table adjective(organ: Organ, grade: Grade) -> Str {
@@ -52,6 +61,21 @@ pub table Build | gait: Gait {
 }
 
 pub fn Body.build(self) -> Build {
+  spec weaker = min(@heat.left_wing, @heat.right_wing)
+  spec stronger = max(@heat.left_wing, @heat.right_wing)
+
+  // The hatchling never blames a fault that it hasn't got.
+  claim match result {
+    :wingless => stronger <= 0
+    :one_winged => weaker <= 0 and 1 <= stronger <= 3
+    :lopsided => (weaker <= 0 and stronger >= 4) or (weaker <= 3 and stronger >= 7)
+    :uneven => weaker <= 3 < stronger or weaker <= 6 < stronger
+    :short_winged => weaker >= 1 and stronger <= 3
+    :rudderless => weaker >= 4 and @heat.tail <= 0
+    :top_heavy => weaker >= 4 and @heat.horns >= 7
+    :airworthy => weaker >= 4 and @heat.tail >= 1
+  }
+
   (left, right) = (@grade(:left_wing), @grade(:right_wing))
   if left == :tiny and right == :tiny { return :wingless }
   if (Int(left) - Int(right)).abs() > 1 { return :lopsided }

@@ -12,3 +12,9 @@ test "each body gets the reason that fits it" {
   expect build(4, 6, horns: 7) == :top_heavy
   expect build(4, 6, horns: 6) == :airworthy and build(7, 9, horns: 7) == :airworthy
 }
+
+test "heat colors the scales, and sizes every other organ" {
+  organ = each(Organ.all)
+  expect Grade.all.map(grade => "{adjective(organ, grade)}").join(" ")
+    == if organ == :scales { "white green red gold" } else { "tiny small full-grown enormous" }
+}

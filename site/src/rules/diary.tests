@@ -24,6 +24,58 @@ test "the diary tells a vent's heat from the lava's" {
   expect explanation(egg, :horns).contains("got 2 heat from the lava on nights 5 and 6.")
 }
 
+const flyer = "-E--NN--SEE---ES-WS-"
+
+test "each night is told as it was, on stone or a vent, and with lava or without" {
+  egg = egg_of(:hollow, flyer)
+  expect List.filled_by(10, i => entry(egg, i + 1)) == [
+    "I slept with my scales on cold stone. Nothing grew.",
+    "I slept with my left wing over a vent. My left wing took 3 heat.",
+    "I slept with my left wing over a vent. My left wing took 3 heat.",
+    "I slept with my right wing over a vent. My right wing took 2 heat.",
+    "I slept with my right wing over a vent. My right wing took 2 heat.",
+    "I slept with my tail over a vent. My tail took 2 heat.",
+    "I slept with my tail over a vent. My tail took 2 heat.",
+    "I slept with my tail over a vent. Nothing grew.",
+    "I slept with my left wing on cold stone, beside the lava. My fire gland took 1 heat.",
+    "I slept with my fire gland over a vent, beside the lava. My fire gland took 3 heat.",
+  ]
+}
+
+test "the weakest vent is still a vent, and a sleeping geyser is cold stone" {
+  expect entry(egg_of(:hollow, "SES--------"), 8)
+    == "I slept with my fire gland over a vent. My fire gland took 1 heat."
+  on_geyser = egg_of(:geysers, "EE--")
+  expect entry(on_geyser, 1) == "I slept with my fire gland over a vent. Nothing grew."
+  expect entry(on_geyser, 2) == "I slept with my fire gland on cold stone. Nothing grew."
+}
+
+test "an organ's account has each source of its heat" {
+  egg = egg_of(:hollow, flyer)
+  expect explanation(egg, :fire)
+    == "It formed at the egg's front on days 8 to 10, and got 3 heat from a vent on night 10,"
+      + " and 1 heat from the lava on night 9."
+  expect explanation(egg, :horns)
+    == "They formed at the egg's tip on days 7 to 9, and got no heat at all."
+      + " The heat on night 10 came too late."
+}
+
+table reason_for(build: Build) -> Str {
+  :wingless     => "found two buttons"
+  :one_winged   => "one little wing"
+  :lopsided     => "far bigger than the other"
+  :uneven       => "don't quite match"
+  :short_winged => "too small"
+  :rudderless   => "no tail"
+  :top_heavy    => "these horns"
+  :airworthy    => "they can lift me"
+}
+
+test "the hatchling gives its own body's reason for its choice" {
+  build = each(Build.all)
+  expect decision(build).contains(reason_for(build))
+}
+
 test "the last words of the diary name the gait that the hatchling has" {
   build = each(Build.all)
   expect decision(build).contains(" {build.gait.name}")
