@@ -8,6 +8,12 @@ import ./organs { Calendar, Days, Grade, Organ }
 pub type Wish = gait(Gait) | organ(Organ, Grade)
 
 pub fn Wish.is_granted(self, body: Body) -> Bool {
+  // More isn't better: a flyer is no glider, and too much heat misses a wish as too little does.
+  claim if self is :gait(gait) { result == (body.gait() == gait) }
+  claim if self is :organ(organ, grade) and body.heat.of(organ) >= 0 {
+    result == grade.heat_range().has(body.heat.of(organ))
+  }
+
   match self {
     :gait(gait) => body.gait() == gait
     :organ(organ, grade) => body.grade(organ) == grade

@@ -1,6 +1,6 @@
 import ./handling
 
-table solution(nest: Nest) -> Str {
+pub table solution(nest: Nest) -> Str {
   :hollow  => "-E--NN--SEE---ES-WS-"
   :ledge   => "-SE----SEE-EENN-WSEN---"
   :pools   => "--E-NWW-WW----E--"

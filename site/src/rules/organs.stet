@@ -100,8 +100,18 @@ pub table grade_for(heat: Int) -> Grade {
   else  => :enormous
 }
 
-pub fn Grade.heat_range(self) -> Text {
-  if self == :tiny { return "0" }
-  next = Grade.all.get(Int(self) + 1) else return "{@least_heat}+"
-  "{@least_heat}–{next.least_heat - 1}"
+pub data HeatRange { least: Int, most: Int? }
+
+pub fn HeatRange.has(self, heat: Int) -> Bool { @least <= heat <= (@most else heat) }
+
+pub fn HeatRange.label(self) -> Text {
+  most = @most else return "{@least}+"
+  if most == @least { "{most}" } else { "{@least}–{most}" }
+}
+
+pub fn Grade.heat_range(self) -> HeatRange {
+  claim every heat: Size { result.has(heat) == (grade_for(heat) == self) }
+
+  next = Grade.all.get(Int(self) + 1)
+  HeatRange { least: @least_heat, most: next.map(grade => grade.least_heat - 1) }
 }

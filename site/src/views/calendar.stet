@@ -36,7 +36,7 @@ pub view Calendar() {
   </data_table.Table>
   <p class="legend">
     for grade in Grade.all {
-      <span><b>{grade.heat_range()}</b>" {adjective(:tail, grade)}"</span>
+      <span><b>{grade.heat_range().label()}</b>" {adjective(:tail, grade)}"</span>
     }
   </p>
 }

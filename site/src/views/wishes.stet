@@ -2,17 +2,7 @@
 import icons { Icon }
 import ../rules/body { Body }
 import ../rules/nests { Nest, Wish }
-
-fn recipe(nest: Nest, wish: Wish) -> Text {
-  has_heavy_horns = nest.wishes().has(:organ(:horns, :enormous))
-  match wish {
-    :gait(:fly) if has_heavy_horns => "Both wings 7+, tail 1+"
-    :gait(:fly) => "Both wings 4–6, tail 1+"
-    :gait(:glide) => "Two small wings will do"
-    :gait(:walk) => "Keep a wing cold"
-    :organ(_, grade) => "Needs {grade.heat_range()} heat"
-  }
-}
+import ../rules/recipes { recipe }
 
 pub view Stars(earned: Int) {
   <span role="img" aria-label="{earned} of 3 wishes">
