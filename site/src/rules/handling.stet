@@ -4,22 +4,64 @@ import ./egg { Egg }
 import ./nests { Nest }
 import ./pose { Direction }
 
-table letter(direction: Direction) -> Char {
+table letter(direction: Direction) -> u8 {
   :north => 'N'
   :east  => 'E'
   :south => 'S'
   :west  => 'W'
 }
 
+spec fn written(egg: Egg) -> [u8] {
+  egg.earlier_trails.flat_map(trail => trail.map(letter) + ['-']) + egg.trail.map(letter)
+}
+
+fn spelled(trail: [Direction]) -> Text {
+  claim result.bytes == trail.map(letter)
+
+  var text = ""
+  for direction in trail { text.push(letter(direction)) }
+  text
+}
+
 pub fn write(egg: Egg) -> Text {
-  trails = egg.earlier_trails + [egg.trail]
-  trails.map(trail => trail.map(direction => "{letter(direction)}").join("")).join("-")
+  claim result.bytes == written(egg)
+
+  var text = ""
+  for trail in egg.earlier_trails { text += "{spelled(trail)}-" }
+  text + spelled(egg.trail)
+}
+
+// What a text means: the egg after each of its moves in turn.
+spec fn played_from(start: Egg, handling: [u8]) -> Egg? {
+  symbol = handling.last() else return start
+  egg = try played_from(start, handling[..handling.size - 1])
+  match symbol {
+    '-' => egg.rested()
+    'N' => egg.rolled(:north)
+    'E' => egg.rolled(:east)
+    'S' => egg.rolled(:south)
+    'W' => egg.rolled(:west)
+    else => none
+  }
+}
+
+proof fn refusal_is_final(start: Egg, handling: [u8]) {
+  claim every i in 0..=handling.size {
+    if played_from(start, handling[..i]) is none { played_from(start, handling) is none }
+  }
+
+  if handling.size > 0 { refusal_is_final(start, handling[..handling.size - 1]) }
 }
 
 // Returns none if the text has a move that the rules refuse.
 pub fn replay(nest: Nest, handling: Str) -> Egg? {
+  claim result == played_from(nest.new_egg(), handling.bytes)
+
   var egg = nest.new_egg()
-  for symbol in handling.chars {
+  proof refusal_is_final(egg, handling.bytes)
+  for i, symbol in handling.bytes {
+    invariant played_from(nest.new_egg(), handling.bytes[..i]) == egg
+
     if symbol == '-' {
       egg.rest() catch _ { return none }
     } else {
@@ -29,6 +71,35 @@ pub fn replay(nest: Nest, handling: Str) -> Egg? {
   }
 
   egg
+}
+
+spec fn survives_saving(start: Egg, egg: Egg) -> Bool { played_from(start, written(egg)) == egg }
+
+// A new egg reads back as it was written, and no move changes that. So it's true of every egg that
+// a player can reach.
+pub proof fn new_egg_survives_saving(nest: Nest, egg: Egg) {
+  require egg == nest.new_egg()
+
+  claim survives_saving(egg, egg)
+}
+
+pub proof fn night_survives_saving(start: Egg, egg: Egg, next: Egg) {
+  require survives_saving(start, egg) and egg.rested() == next
+
+  claim written(next) == written(egg) + ['-']
+  claim survives_saving(start, next)
+}
+
+pub proof fn roll_survives_saving(start: Egg, egg: Egg, direction: Direction, next: Egg) {
+  require survives_saving(start, egg) and egg.rolled(direction) == next
+
+  claim survives_saving(start, next)
+
+  if egg.is_way_back(direction) {
+    prove written(egg) == written(next) + [letter(direction.opposite())]
+  } else {
+    prove written(next) == written(egg) + [letter(direction)]
+  }
 }
 
 pub fn without_last_move(handling: Str) -> Text { handling.first_bytes(max(handling.size - 1, 0)) }

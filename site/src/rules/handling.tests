@@ -1,3 +1,5 @@
+import ./hatchling { Hatchling }
+
 // None stands for a night. A move that's refused is skipped, as it is on the page.
 fn played(nest: Nest, moves: [Direction?]) -> Egg {
   var egg = nest.new_egg()
@@ -15,6 +17,36 @@ fn played(nest: Nest, moves: [Direction?]) -> Egg {
 test "replaying what was written gives the same egg" (nest: Nest, moves: List<Direction?>) {
   egg = played(nest, moves)
   expect replay(nest, write(egg)) == egg
+}
+
+test "a link hatches the same dragon" (nest: Nest, moves: List<Direction?>) {
+  var egg = played(nest, moves)
+  while not egg.is_ready() { egg.rest() }
+  dragon = Hatchling.from(nest, egg) else panic("the egg is ready")
+  expect Hatchling.from_code(dragon.code()) == dragon
+}
+
+test "Undo goes back through every night, and every roll that still stands" (
+  nest: Nest,
+  moves: List<Direction?>,
+) {
+  var egg = nest.new_egg(), earlier = List<Egg>()
+  for move in moves {
+    next =
+      (if move is some(direction) { egg.rolled(direction) } else { egg.rested() }) else continue
+    if move is some(direction) and egg.is_way_back(direction) {
+      _ = earlier.pop()
+    } else {
+      earlier.push(egg)
+    }
+
+    egg = next
+  }
+
+  while earlier.pop() is some(before) {
+    expect replay(nest, without_last_move(write(egg))) == before
+    egg = before
+  }
 }
 
 test "a roll that was rolled back isn't written" {
