@@ -4,12 +4,21 @@ import widgets/tooltips { Tooltips }
 import ./game
 import ./keys
 import ./rules/body { Body }
+import ./saved
 import ./sharing
 import ./views/diary_page { DiaryPage }
 import ./views/masthead { Masthead }
 import ./views/nursery { Nursery }
 import ./views/stage { Stage }
 import ./views/wishes { Wishes }
+
+// An egg is thrown away only once the player has agreed, or its dragon has gone to the roost.
+claim before game.discard_egg() {
+  dialog.confirm returned true or saved.add_to_roost returned _
+}
+
+// Only an egg that's hatched here joins the roost, and so earns stars.
+claim never uses saved.add_to_roost except [game.hatch]
 
 task follow_link { sharing.greet_visitor() }
 

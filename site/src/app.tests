@@ -69,6 +69,16 @@ test "the egg shows the right side on top at each tile of a winding route" {
   expect organ_on_top(tab, 5, 3) == :horns
 }
 
+test "Undo in the middle of a roll shows the egg back where it was" {
+  set_time_limit(120s)
+  tab = open_cave()
+  wait(500ms)
+  play(tab, "NES")
+  tab.press("z")
+  wait(250ms)
+  expect organ_on_top(tab, 4, 2) == :right_wing
+}
+
 test "the forecast tells cold, wasted heat and growth apart" {
   set_time_limit(120s)
   tab = open_cave()
@@ -123,6 +133,15 @@ test "keys don't reach the egg while the help is open" {
   tab.press("escape")
   play(tab, "N")
   expect picture(tab).contains("column 3, row 2") and tab.is_visible("Day 1 of 10")
+}
+
+test "a key that's held down rests for just one night" {
+  set_time_limit(120s)
+  tab = open_cave()
+  tab.key_down("r")
+  tab.key_repeat("r")
+  tab.key_up("r")
+  expect tab.is_visible("Day 2 of 10")
 }
 
 test "the page fits a small phone" {

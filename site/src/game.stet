@@ -71,7 +71,7 @@ pub fn rest() {
 pub fn hatch() {
   dragon = Hatchling.from(@nest, @egg) else return
   saved.add_to_roost(dragon)
-  go_back_to("")
+  discard_egg()
   meet(dragon)
   sound.hatch(cracking_seconds)
 }
@@ -95,9 +95,12 @@ pub action start_over() {
     detail: "This egg's rolls and nights will be lost.",
     accept: "Start again",
   ) {
-    go_back_to("")
+    discard_egg()
   }
 }
+
+// app.stet claims when this may be called.
+pub fn discard_egg() { go_back_to("") }
 
 pub fn undo() { go_back_to(handling.without_last_move(handling.write(@egg))) }
 

@@ -56,6 +56,18 @@ test "two tabs raise the same egg, and neither undoes the other's nights" {
   expect second.is_visible("Day 5 of 10") and first.is_visible("Day 5 of 10")
 }
 
+test "two tabs that hatch in different nests both keep their dragons" {
+  set_time_limit(120s)
+  first = open_with_progress(`{"eggs": {"hollow": "E----------", "ledge": "SE----------"}}`)
+  second = open_page()
+  second.click("Nest 1: Warm Hollow")
+  second.click("Crooked Ledge")
+  first.click("Hatch the egg")
+  second.click("Hatch the egg")
+  first.click("Roost (2)")
+  expect text_of(first, ".gallery small") == "Crooked Ledge · walks | Warm Hollow · walks"
+}
+
 test "the game goes on when nothing can be saved" {
   set_time_limit(120s)
   tab = open_with_egg("E---------")

@@ -4,6 +4,7 @@ import router
 import widgets/toasts
 import ./game
 import ./rules/hatchling { Hatchling }
+import ./saved
 
 pub action copy_link(dragon: Hatchling) {
   skip if running
@@ -18,6 +19,8 @@ pub action copy_link(dragon: Hatchling) {
 
 // A friend's dragon is only a visitor. It doesn't join the roost, or disturb the player's egg.
 pub fn greet_visitor() {
+  claim saved.keep_egg never called and saved.add_to_roost never called
+
   code = router.query("dragon") else return
   router.replace("?")
   if Hatchling.from_code(code) is some(dragon) {

@@ -24,6 +24,14 @@ test "the roost lists the newest dragon first, and each can be met again" {
   expect picture(tab) == flyer
 }
 
+test "the same handling counts once, even with a detour that was rolled back" {
+  set_time_limit(120s)
+  tab = open_with_progress(`{"eggs": {"hollow": "E---------"}, "roost": ["E----------hollow"]}`)
+  play(tab, "NS-")
+  tab.click("Hatch the egg")
+  expect tab.is_visible("Roost (1)")
+}
+
 // The point is in the picture's own units, of which a portrait is 960 across.
 fn portrait_color(tab: BrowserTab, position: Int, x: F64, y: F64) -> TestColor {
   portrait = css(".gallery button:nth-child({position}) canvas")
