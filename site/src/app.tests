@@ -95,6 +95,7 @@ test "a refused roll says why, and leaves the egg where it was" {
   tab = open_cave()
   play(tab, "SSS")
   expect text_of(tab, ".forecast") == "There's rock in the way."
+  expect tab.attribute(css(".compass .blocked"), "aria-label") == "Roll south"
   play(tab, "EEE")
   expect text_of(tab, ".forecast").contains("lava")
   play(tab, "N")

@@ -39,12 +39,13 @@ fn portrait_color(tab: BrowserTab, position: Int, x: F64, y: F64) -> TestColor {
   tab.color_at(portrait, x * scale, y * scale)
 }
 
-test "a portrait has its dragon's own horns, tail, fire gland and scales" {
+test "a portrait has its dragon's own stars, horns, tail, fire gland and scales" {
   set_time_limit(120s)
   horned_and_fiery = "SENE-SWSE-WNEN---WS-E-WWWS-EEE-WWW-geysers"
   red_and_long_tailed = "-SE----SEE-EENN-WSEN---ledge"
   tab = open_with_progress("\{\"roost\": [\"{red_and_long_tailed}\", \"{horned_and_fiery}\"]}")
   tab.click("Roost (2)")
+  expect tab.count(css(".gallery .earned")) == 6
   wait(500ms)
   expect [1, 2].map(n => portrait_color(tab, n, 531.0, 257.0).g > 160) == [true, false]
   flame = TestColor { r: 255, g: 209, b: 102, a: 255 }
