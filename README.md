@@ -19,43 +19,71 @@ It's written in Stet, whose pages are experimental, and has been tried only in C
 - **Rest** (R). A vent warms the underside by its number, lava warms a side that faces it by 1, and
   a geyser gives 3 on alternate nights. With 0 heat an organ is tiny, with 1–3 small, with 4–6
   full-grown, and with more enormous. Scales are white, green, red or gold instead.
-- **Hatch** it after the tenth night. Until then, Undo (Z) takes back any roll or night.
+- **Hatch** it after the tenth night. Until then, Undo (Z) takes back the latest night or roll. A
+  roll that you rolled back the same day is already gone, so Undo passes over it.
 
 Each of the six nests has three wishes to grant. The browser keeps each nest's egg, and a roost of
 your dragons, in which the same handling counts once. A copied link shows a dragon to a friend.
 
 ## The rules that it keeps
 
-These are proved, of the code in site/src/rules:
+Each of these is proved, up to where it says that the proof stops.
 
 - **An organ is shaped only by the heat on its side during its own growth days.** Its heat is
-  exactly that sum, and other sides and days make no difference. Rolling warms nothing. A night adds
-  just what was worked out for it beforehand: the tile's heat underneath, 1 on each side that faces
-  lava, and none on top.
-- **Rolling back along the same path restores the egg's orientation,** however long the path is.
-  The latest roll can always be rolled back that day, and the egg never turns into its mirror image.
+  exactly that sum, and its grade follows from the figures above. A night adds the tile's heat
+  underneath, 1 on each side that faces lava, and none on top. Rolling warms nothing, and no roll or
+  night changes the cave, the calendar or an earlier night. Reading a nest's map, and looking up an
+  organ's side and days, are only tested.
+- **Rolling back along the same path restores the egg's orientation** and its place, however long
+  the path is, and wherever nights fall on the way out or back. No rock or lava is ever on the way
+  back. If no night has passed, it's never refused, and it returns the rolls too. The egg never
+  turns into its mirror image.
 - **The hatchling flies, glides or walks according to its body.** It flies exactly when its tail got
   some heat and its wings are both enormous, or are both full-grown under horns that aren't
   enormous. It walks exactly when a wing is tiny, or one is small and the other enormous. Otherwise
-  it glides.
-- The egg is never in lava or rock, a day's trail is at most four rolls, and there are at most ten
-  nights.
+  it glides. That it then does so on the canvas is only tested.
+- **A roll is refused just when** rock or lava is in the way, ten nights have passed, or today's
+  trail has four rolls and this one doesn't go back along it. So the egg is never in lava or rock.
+  Finding the route to a clicked tile is only tested.
+- **The diary's account of an organ is true.** It has every night that warmed that side and no
+  other, as too early, in time or too late, and the heat that came in time adds up to the organ's.
+  The fault that a hatchling blames is one that it has. Putting these into words is only tested, and
+  so are the night-by-night entries.
+- **Following a wish's hint grants the wish.** That's proved of the figures that the hint is written
+  from. Its wording is only tested, and so is that one egg can follow all three hints in each nest.
+- **An egg's saved moves replay to the same egg.** That holds for a new egg, and every roll and
+  night keeps it so. Putting the moves in the browser's storage or a link, and reading them out, are
+  only tested.
+- **The picture of a rolling egg starts from the right orientation:** the one that the rolls still
+  to be shown will turn into the real egg's. Queueing those rolls, and placing and painting the
+  shell, are only tested.
+- **Restart and hatching discard an egg only after** the player has agreed, or its dragon has been
+  handed to the roost. Only hatching adds to the roost, and opening a friend's link saves no egg or
+  dragon. These rest on Stet's experimental model of a page, and don't say that the browser managed
+  to save.
 
-These are only tested:
+These are checked as the page runs:
 
-- Reading the maps, each tile's heat, and finding a route to a clicked tile.
-- That one dragon can grant all three wishes, in every nest.
-- The diary's words, and that a saved or shared egg replays to the same dragon.
-- The page: its controls, the calendar and forecast, saving, two tabs at once, and the hatchling's
-  movement. The drawings are checked at a few pixels each, and otherwise by eye.
+- A map has the right size, known tiles and an egg on open floor, or the page panics.
+- A saved egg or a link is replayed through the rules. An egg that breaks them is replaced by a new
+  one, and such a link is refused.
 
-Nobody has listened to the sounds.
+These are only tested, besides those named above:
+
+- Whole games in random caves, against a plain model of "How to play" (rules/model.tests).
+- The page: its controls, Undo, the calendar and forecast, stars, saving, and two tabs at once.
+- The drawings, at a few pixels each, and otherwise by eye. The pixels follow a rolling egg along
+  one winding route, and one flyer, one glider and one walker for several seconds.
+
+For someone who asks for less motion, the hatchling stands still, and only the words say how it gets
+about. Nothing checks the help's and the nests' advice against the rules, and nobody has listened to
+the sounds.
 
 ## The code
 
 In site/src, rules/ has the rules and art/ has the drawing, and neither has any state. game.stet
 holds the egg, motion.stet what the picture is in the middle of, and saved.stet what's kept. views/
-has the markup.
+has the markup. rules/retracing.stet holds only proofs.
 
 It uses Stet's look, icons, dialog, toasts, tooltips, shortcuts and extra/data_table. It leaves
 extra/undo, whose history is held in memory: Undo here replays the saved moves but the last, so it
