@@ -60,7 +60,7 @@ Each of these is proved, up to where it says that the proof stops.
 - **Restart and hatching discard an egg only after** the player has agreed, or its dragon has been
   handed to the roost. Only hatching adds to the roost, and opening a friend's link saves no egg or
   dragon. These rest on Stet's experimental model of a page, and don't say that the browser managed
-  to save.
+  to save. The first is proved of `game.discard_egg`, and wouldn't cover another way to empty a nest.
 
 These are checked as the page runs:
 
