@@ -145,6 +145,15 @@ test "a key that's held down rests for just one night" {
   expect tab.is_visible("Day 2 of 10")
 }
 
+test "Z that's held down takes back just one move" {
+  set_time_limit(120s)
+  tab = open_with_egg("E--NN--")
+  tab.key_down("z")
+  for _ in 0..10 { tab.key_repeat("z") }
+  tab.key_up("z")
+  expect text_of(tab, ".panel > header > *") == "Day 4 of 10 | 4 rolls left"
+}
+
 test "the page fits a small phone" {
   set_time_limit(120s)
   tab = open_cave()
