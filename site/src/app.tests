@@ -154,6 +154,23 @@ test "Z that's held down takes back just one move" {
   expect text_of(tab, ".panel > header > *") == "Day 4 of 10 | 4 rolls left"
 }
 
+test "no key does more for being held down" {
+  set_time_limit(120s)
+  tab = open_with_egg("E--N-")
+  shortcuts = ["up", "down", "left", "right", "r", "z", "h"]
+  for key in shortcuts {
+    tab.key_down(key)
+    after_one_press = tab.screen()
+    tab.key_repeat(key)
+    tab.key_up(key)
+    expect (key, tab.screen()) == (key, after_one_press)
+  }
+
+  // A shortcut that's added later has to be tried here too.
+  tab.click("How to play")
+  expect tab.count(css(".help dt")) == shortcuts.size
+}
+
 test "the page fits a small phone" {
   set_time_limit(120s)
   tab = open_cave()
