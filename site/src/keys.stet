@@ -21,8 +21,8 @@ pub fn press(event: KeyEvent) {
   if game.scene is :hatched(_) { return }
   chosen = @listener.press(event, @commands) else return
 
-  // A key that's held a moment too long mustn't sleep the days away.
-  if event.repeat and chosen != :undo { return }
+  // A key that's held a moment too long mustn't sleep the days away, or undo them all.
+  if event.repeat { return }
   match chosen {
     :roll(direction) => game.roll(direction)
     :rest => game.rest()
