@@ -1,4 +1,4 @@
-import test_tabs { css, role }
+import test_tabs { BrowserTab, css, role }
 import ./player { open_cave, open_page, open_with_egg, open_with_progress, picture, play, text_of }
 
 with test_tabs
@@ -54,6 +54,33 @@ test "two tabs raise the same egg, and neither undoes the other's nights" {
   play(first, "--")
   play(second, "-")
   expect second.is_visible("Day 5 of 10") and first.is_visible("Day 5 of 10")
+}
+
+test "a yes to Restart isn't taken for an egg that was raised since, in another tab" {
+  set_time_limit(120s)
+  first = open_with_egg("E----------")
+  first.click("Restart")
+  second = open_page()
+  second.click("Hatch the egg")
+  second.click("Raise an egg")
+  play(second, "-E--NN--")
+  first.click("Start again")
+  expect second.is_visible("Day 6 of 10") and first.is_visible("Day 6 of 10")
+}
+
+// The tab shows an egg with one handling, and hasn't heard that another has been saved since.
+fn open_stale_tab(shown: Str, saved_since: Str) -> BrowserTab {
+  tab = open_with_egg(shown)
+  tab.store(:local, "dragon-egg", `{"eggs": {"hollow": "` + saved_since + `"}}`, is_heard: false)
+  tab
+}
+
+test "a roll in a tab that was frozen doesn't erase the nights spent in another" {
+  set_time_limit(120s)
+  tab = open_stale_tab("E-", "E--NN--SEE-")
+  play(tab, "N")
+  tab.reload()
+  expect tab.is_visible("Day 6 of 10")
 }
 
 test "two tabs that hatch in different nests both keep their dragons" {
