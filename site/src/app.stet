@@ -13,7 +13,7 @@ import ./views/stage { Stage }
 import ./views/wishes { Wishes }
 
 // An egg is thrown away only once the player has agreed, or its dragon has gone to the roost.
-claim before game.discard_egg() {
+claim before game.discard_egg(_) {
   dialog.confirm returned true or saved.add_to_roost returned _
 }
 

@@ -38,17 +38,7 @@ pub fn toggle_candling() {
   show(if @scene == :cave { :candling } else { :cave })
 }
 
-pub fn roll(direction: Direction) {
-  if @scene == :candling { show(:cave) }
-  @egg.roll(direction) catch reason {
-    @refusal = reason
-    return
-  }
-
-  motion.show_roll(direction)
-  sound.roll()
-  finish_move()
-}
+pub fn roll(direction: Direction) { roll_along([direction]) }
 
 pub fn roll_to(goal: Place) {
   route = @egg.route_to(goal) else {
@@ -56,22 +46,39 @@ pub fn roll_to(goal: Place) {
     return
   }
 
-  for direction in route { roll(direction) }
+  roll_along(route)
+}
+
+fn roll_along(route: [Direction]) {
+  if @scene == :candling { show(:cave) }
+  seen = copy @egg
+  for direction in route {
+    @egg.roll(direction) catch reason {
+      @refusal = reason
+      return
+    }
+
+    motion.show_roll(direction)
+    sound.roll()
+  }
+
+  finish_move(seen)
 }
 
 pub fn rest() {
   if @scene != :cave { return }
+  seen = copy @egg
   @egg.rest() catch _ { return }
   motion.show_night()
   sound.night(Organ.all.sum(organ => @egg.intake_on(organ, @egg.nights.size)))
-  finish_move()
+  finish_move(seen)
 }
 
 // The nest gets a new egg at once, so the same one can't hatch twice.
 pub fn hatch() {
   dragon = Hatchling.from(@nest, @egg) else return
   saved.add_to_roost(dragon)
-  discard_egg()
+  discard_egg(dragon.egg)
   meet(dragon)
   sound.hatch(cracking_seconds)
 }
@@ -84,35 +91,36 @@ pub fn visit(chosen: Nest) {
   @nest = chosen
   @egg = saved.egg_in(chosen)
   show(first_scene(@egg))
-  finish_move()
+  finish_move(@egg)
 }
 
 pub action start_over() {
   skip if running
 
+  seen = copy @egg
   if await dialog.confirm(
     "Go back to day 1?",
     detail: "This egg's rolls and nights will be lost.",
     accept: "Start again",
   ) {
-    discard_egg()
+    discard_egg(seen)
   }
 }
 
 // app.stet claims when this may be called.
-pub fn discard_egg() { go_back_to("") }
+pub fn discard_egg(seen: Egg) { go_back_to("", seen) }
 
-pub fn undo() { go_back_to(handling.without_last_move(handling.write(@egg))) }
+pub fn undo() { go_back_to(handling.without_last_move(handling.write(@egg)), @egg) }
 
-fn go_back_to(moves: Str) {
+fn go_back_to(moves: Str, seen: Egg) {
   @egg = handling.replay(@nest, moves) else panic("these moves were allowed before")
   motion.settle()
-  finish_move()
+  finish_move(seen)
 }
 
-fn finish_move() {
+fn finish_move(seen: Egg) {
   @refusal = none
-  saved.keep_egg(@nest, @egg)
+  _ = saved.keep_egg(@nest, seen, @egg)
 }
 
 // Without this, a move in a tab that was left open would erase the nights spent in another.

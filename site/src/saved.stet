@@ -16,6 +16,24 @@ data Progress {
 
 Progress is Json
 
+// If what's saved breaks the rules, the nest gets a new egg.
+fn Progress.egg_in(self, nest: Nest) -> Egg {
+  handling.replay(nest, @eggs.get(nest.name) else "") else nest.new_egg()
+}
+
+// `seen` is the egg that the player had in front of them when they chose to change it.
+fn Progress.keep_egg(edit self, nest: Nest, seen: Egg, egg: Egg) -> Bool {
+  // Nobody loses an egg that they weren't looking at, and nothing else stops a save.
+  claim result == ((old self).egg_in(nest) == seen)
+  claim if result { @eggs.get(nest.name) == handling.write(egg) } else { @eggs == old @eggs }
+  claim every name, moves in old @eggs { name == nest.name or @eggs.get(name) == moves }
+  claim @roost == old @roost
+
+  @nest = nest.name
+  @eggs[nest.name] = handling.write(egg)
+  true
+}
+
 live progress = storage.slot("dragon-egg", Progress {})
 live codes = @progress.value.roost
 
@@ -25,14 +43,11 @@ pub fn latest_nest() -> Nest { Nest.from_name(@progress.value.nest) else :hollow
 
 pub fn handling_in(nest: Nest) -> Text { @progress.value.eggs.get(nest.name) else "" }
 
-// If what's saved breaks the rules, the nest gets a new egg.
-pub fn egg_in(nest: Nest) -> Egg { handling.replay(nest, handling_in(nest)) else nest.new_egg() }
+pub fn egg_in(nest: Nest) -> Egg { @progress.value.egg_in(nest) }
 
-pub fn keep_egg(nest: Nest, egg: Egg) {
-  @progress.change(it => {
-    it.nest = nest.name
-    it.eggs[nest.name] = handling.write(egg)
-  })
+// Returns false if another tab has changed the nest's egg since it was `seen`.
+pub fn keep_egg(nest: Nest, seen: Egg, egg: Egg) -> Bool {
+  @progress.change(it => it.keep_egg(nest, seen, egg))
 }
 
 pub fn add_to_roost(dragon: Hatchling) {

@@ -83,6 +83,23 @@ test "a roll in a tab that was frozen doesn't erase the nights spent in another"
   expect tab.is_visible("Day 6 of 10")
 }
 
+test "whatever is done in a tab that missed a save, it keeps the newer egg and goes on from it" {
+  set_time_limit(120s)
+  (shown, clicks) = each(
+    ("E-", "Roll north"),
+    ("E-", "Rest for the night"),
+    ("E-", "Undo"),
+    ("E-", "Restart, Start again"),
+    ("E-", "Nest 1: Warm Hollow, Warm Hollow"),
+    ("E----------", "Hatch the egg, Back to my egg"),
+  )
+
+  tab = open_stale_tab(shown, "E--NN--SEE-")
+  for target in clicks.split_text(", ") { tab.click(target) }
+  tab.click("Roll west")
+  expect (tab.stored(:local, "dragon-egg") else "").contains(`"hollow":"E--NN--SEE-W"`)
+}
+
 test "two tabs that hatch in different nests both keep their dragons" {
   set_time_limit(120s)
   first = open_with_progress(`{"eggs": {"hollow": "E----------", "ledge": "SE----------"}}`)
