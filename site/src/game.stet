@@ -1,5 +1,6 @@
 // The egg that's being raised, and all that the player can do to it.
 import widgets/dialog
+import widgets/toasts
 import ./art/hatching { cracking_seconds }
 import ./motion
 import ./rules/cave { Place }
@@ -110,7 +111,9 @@ pub action start_over() {
 // app.stet claims when this may be called.
 pub fn discard_egg(seen: Egg) { go_back_to("", seen) }
 
-pub fn undo() { go_back_to(handling.without_last_move(handling.write(@egg)), @egg) }
+pub fn undo() {
+  go_back_to(handling.without_last_move(handling.write(@egg)), @egg)
+}
 
 fn go_back_to(moves: Str, seen: Egg) {
   @egg = handling.replay(@nest, moves) else panic("these moves were allowed before")
@@ -120,14 +123,19 @@ fn go_back_to(moves: Str, seen: Egg) {
 
 fn finish_move(seen: Egg) {
   @refusal = none
-  _ = saved.keep_egg(@nest, seen, @egg)
+  if saved.keep_egg(@nest, seen, @egg) { return }
+  catch_up()
+  toasts.show("The egg in this nest had changed in another tab, so it's been left as it was there.")
 }
 
-// Without this, a move in a tab that was left open would erase the nights spent in another.
+// A tab that's left open shows the moves that are made in another.
 task follow_other_tabs {
   restart on saved.handling_in(@nest)
 
-  if saved.handling_in(@nest) == handling.write(@egg) { return }
+  if saved.handling_in(@nest) != handling.write(@egg) { catch_up() }
+}
+
+fn catch_up() {
   @egg = saved.egg_in(@nest)
   @refusal = none
   motion.settle()

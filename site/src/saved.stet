@@ -30,6 +30,7 @@ fn Progress.keep_egg(edit self, nest: Nest, seen: Egg, egg: Egg) -> Bool {
   claim @roost == old @roost
 
   @nest = nest.name
+  if @egg_in(nest) != seen { return false }
   @eggs[nest.name] = handling.write(egg)
   true
 }

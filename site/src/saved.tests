@@ -63,6 +63,7 @@ test "a yes to Restart isn't taken for an egg that was raised since, in another 
   second = open_page()
   second.click("Hatch the egg")
   second.click("Raise an egg")
+  second.click("Set the egg down")
   play(second, "-E--NN--")
   first.click("Start again")
   expect second.is_visible("Day 6 of 10") and first.is_visible("Day 6 of 10")
@@ -96,6 +97,7 @@ test "whatever is done in a tab that missed a save, it keeps the newer egg and g
 
   tab = open_stale_tab(shown, "E--NN--SEE-")
   for target in clicks.split_text(", ") { tab.click(target) }
+  expect tab.screen().contains("had changed in another tab")
   tab.click("Roll west")
   expect (tab.stored(:local, "dragon-egg") else "").contains(`"hollow":"E--NN--SEE-W"`)
 }
