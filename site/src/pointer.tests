@@ -8,6 +8,15 @@ fn point_at_tile(tab: BrowserTab, column: Int, row: Int) {
   tab.point_at(css(".stage canvas"), pixel.x, pixel.y)
 }
 
+fn open_phone(width: Int, height: Int) -> BrowserTab {
+  tab = open_blank_tab()
+  tab.set_frame_rate(4)
+  tab.add_touch_screen()
+  tab.resize(width, height)
+  tab.visit("/")
+  tab
+}
+
 test "pointing at a tile shows the organ that a click then puts on it" {
   set_time_limit(120s)
   tab = open_cave()
@@ -50,13 +59,21 @@ test "a drag that ends outside the canvas lets go of the egg" {
   expect picture(tab).contains("column 3, row 3")
 }
 
+test "on a phone that's turned sideways, a swipe at the edge scrolls down to the controls" {
+  set_time_limit(120s)
+  tab = open_phone(844, 390)
+  tab.finger_down(css(".stage canvas"), 100.0, 100.0)
+  tab.finger_up()
+  expect picture(tab).starts_with("The cave.")
+  tab.finger_down(css("main"), 40.0, 320.0)
+  tab.finger_move(css("main"), 40.0, 20.0)
+  tab.finger_up()
+  expect tab.bounding_box("Rest for the night").y < 390.0 and tab.is_disabled("Undo")
+}
+
 test "a finger drags the egg out and back, and the rolls are returned" {
   set_time_limit(120s)
-  tab = open_blank_tab()
-  tab.set_frame_rate(4)
-  tab.add_touch_screen()
-  tab.resize(390, 800)
-  tab.visit("/")
+  tab = open_phone(390, 800)
   tab.tap("Set the egg down")
   (home, away) = (on_canvas(tab, tile(3, 3)), on_canvas(tab, tile(5, 3)))
   tab.finger_down(css(".stage canvas"), home.x, home.y)
