@@ -180,6 +180,25 @@ test "the page fits a small phone" {
   expect not tab.overflows_horizontally(css(".calendar"))
 }
 
+test "any window shows the whole cave, has room to swipe past it, and cuts off no control" {
+  set_time_limit(120s)
+  tab = open_with_egg("E---")
+  var misfits = List<(Int, Int)>()
+  for width in [320, 360, 568, 667, 844, 932, 1280] {
+    for height in [320, 390, 568, 800] {
+      tab.resize(width, height)
+      cave = tab.bounding_box(css(".stage canvas"))
+
+      // A finger on the cave rolls the egg, so it has to go somewhere else to scroll.
+      room = max(F64(width) - cave.x - cave.width, F64(height) - cave.height)
+      is_cut_off = tab.overflows_horizontally(css("html, .panel, .calendar, .actions button"))
+      if cave.height > F64(height) or room < 44.0 or is_cut_off { misfits.push((width, height)) }
+    }
+  }
+
+  expect misfits == []
+}
+
 test "the lava stands still for someone who asks for less motion" {
   set_time_limit(120s)
   tab = open_cave()
