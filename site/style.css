@@ -38,7 +38,10 @@ main { display: grid; grid-template: auto 1fr / minmax(0, 1fr) var(--panel-width
 .stage canvas {
   display: block;
   width: 100%;
+  /* A swipe on the cave rolls the egg, so the cave must leave somewhere else to scroll from. */
+  max-width: calc((100svh - 3.5rem) * 4 / 3);
   height: auto;
+  margin-inline: auto;
   aspect-ratio: 4 / 3;
   border-radius: 14px;
   box-shadow: 0 0 0 1px var(--edge);
@@ -221,4 +224,10 @@ dialog.popup { width: min(50rem, 100vw - 1rem); max-width: none }
   .calendar .emblem { width: 1.15rem }
   .days { width: 39vw }
   .total { min-width: 4.4rem }
+}
+
+@media (max-width: 22rem) {
+  .page { padding-inline: 0.1rem }
+  .controls { column-gap: 0.4rem }
+  .actions button { padding-inline: 0.25rem; font-size: 0.8rem }
 }
