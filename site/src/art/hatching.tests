@@ -61,3 +61,13 @@ test "a hatchling has its own scales, and its own gland's fire" {
   wait(1s)
   expect color_at(tab, at(150.0, 440.0)).r > 200
 }
+
+test "for someone who asks for less motion, a flyer is still seen in the sky" {
+  set_time_limit(120s)
+  tab = open_page(address: "/?dragon=-E--NN--SEE---ES-WS-hollow")
+  tab.set_reduced_motion(true)
+  for _ in 0..2 {
+    wait(1s)
+    expect has_feet_at(tab, at(617.0, 321.0)) and not has_feet_at(tab, nest)
+  }
+}
