@@ -28,7 +28,7 @@ fn describe_candling(egg: Egg) -> Text {
 }
 
 // For someone who asks for less motion, each scene stands still at this many seconds in.
-const calm_moment = 4.0
+pub const calm_moment = 4.0
 
 fn draw(pen: Pen) {
   paint.fit_to_canvas(pen)
