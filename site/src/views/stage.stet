@@ -27,8 +27,9 @@ fn describe_candling(egg: Egg) -> Text {
   "The egg, held against the lava. {notes.join(" ")}"
 }
 
-// For someone who asks for less motion, each scene stands still at this many seconds in.
-pub const calm_moment = 4.0
+// For someone who asks for less motion, each scene stands still at this many seconds in. By then a
+// flyer is aloft, and a glider has just left its rock.
+pub const calm_moment = 8.8
 
 fn draw(pen: Pen) {
   paint.fit_to_canvas(pen)
