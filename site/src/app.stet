@@ -6,6 +6,7 @@ import ./keys
 import ./rules/body { Body }
 import ./saved
 import ./sharing
+import ./sound
 import ./views/diary_page { DiaryPage }
 import ./views/masthead { Masthead }
 import ./views/nursery { Nursery }
@@ -19,6 +20,19 @@ claim before game.discard_egg(_) {
 
 // Only an egg that's hatched here joins the roost, and so earns stars.
 claim never uses saved.add_to_roost except [game.hatch]
+
+// Only these save an egg, so no other control can empty a nest by going round `discard_egg`.
+claim never uses saved.keep_egg except [
+  game.roll,
+  game.roll_to,
+  game.rest,
+  game.undo,
+  game.visit,
+  game.discard_egg,
+]
+
+// Eggs and dragons are saved only by the two functions whose claims say what they leave alone.
+claim never uses Storage.set except [saved.keep_egg, saved.add_to_roost, sound.toggle]
 
 task follow_link { sharing.greet_visitor() }
 

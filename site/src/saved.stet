@@ -35,6 +35,14 @@ fn Progress.keep_egg(edit self, nest: Nest, seen: Egg, egg: Egg) -> Bool {
   true
 }
 
+fn Progress.add_to_roost(edit self, code: Str) {
+  // The dragon lives there afterward, just once, and no other dragon or egg makes way for it.
+  claim @roost == if (old @roost).has(code) { old @roost } else { old @roost + [code] }
+  claim @eggs == old @eggs
+
+  if not @roost.has(code) { @roost.push(code) }
+}
+
 live progress = storage.slot("dragon-egg", Progress {})
 live codes = @progress.value.roost
 
@@ -53,7 +61,7 @@ pub fn keep_egg(nest: Nest, seen: Egg, egg: Egg) -> Bool {
 
 pub fn add_to_roost(dragon: Hatchling) {
   code = dragon.code()
-  @progress.change(it => if not it.roost.has(code) { it.roost.push(code) })
+  @progress.change(it => it.add_to_roost(code))
 }
 
 // The most wishes that any one dragon from a nest has granted.
