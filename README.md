@@ -9,6 +9,22 @@ It's written in Stet, whose pages are experimental, and has been tried only in C
     stet test           # the page tests need Chromium
     stet prove
 
+## Open questions
+
+The spec doesn't settle these.
+
+- **Should Undo take back a roll that went back along today's trail?** It doesn't. After a night, a
+  roll north and a roll south, Undo takes back the night. Nor does it restore a trail that a stray
+  click has replaced. To do so, the page would have to keep more than the egg's saved moves.
+- **Should the diary name geysers?** It calls one that blew "a vent" and one that slept "cold
+  stone", so it doesn't explain a night that was lost to bad timing.
+- **Should the geysers change over at dawn?** They change at once, so during the moment of darkness
+  the ones that are shown blowing are the next night's.
+- **Should it be playable without sight?** A screen reader is told where the egg is and what tonight
+  will bring, but not where the vents are.
+- **Are the nests final?** Eggs, roosts and links hold only moves. So a new map or calendar would
+  change the dragons that people have, and drop any whose moves it refuses.
+
 ## How to play
 
 - **Hold the egg to the lava** (H) to see what's forming. The horns, tail, fire gland, scales and
@@ -19,11 +35,12 @@ It's written in Stet, whose pages are experimental, and has been tried only in C
 - **Rest** (R). A vent warms the underside by its number, lava warms a side that faces it by 1, and
   a geyser gives 3 on alternate nights. With 0 heat an organ is tiny, with 1–3 small, with 4–6
   full-grown, and with more enormous. Scales are white, green, red or gold instead.
-- **Hatch** it after the tenth night. Until then, Undo (Z) takes back the latest night or roll. A
-  roll that you rolled back the same day is already gone, so Undo passes over it.
+- **Hatch** it after the tenth night. Until then, Undo (Z) takes back the latest night or roll, one
+  for each press. A roll that you rolled back the same day is already gone, so Undo passes over it.
 
 Each of the six nests has three wishes to grant. The browser keeps each nest's egg, and a roost of
 your dragons, in which the same handling counts once. A copied link shows a dragon to a friend.
+If another tab has changed an egg since you saw it, your move or Restart is dropped, with a notice.
 
 ## The rules that it keeps
 
@@ -32,8 +49,8 @@ Each of these is proved, up to where it says that the proof stops.
 - **An organ is shaped only by the heat on its side during its own growth days.** Its heat is
   exactly that sum, and its grade follows from the figures above. A night adds the tile's heat
   underneath, 1 on each side that faces lava, and none on top. Rolling warms nothing, and no roll or
-  night changes the cave, the calendar or an earlier night. Reading a nest's map, and looking up an
-  organ's side and days, are only tested.
+  night changes the cave, the calendar or an earlier night. Reading a nest's map, finding the tile
+  that lies each way, and looking up an organ's side and days are only tested.
 - **Rolling back along the same path restores the egg's orientation** and its place, however long
   the path is, and wherever nights fall on the way out or back. No rock or lava is ever on the way
   back. If no night has passed, it's never refused, and it returns the rolls too. The egg never
@@ -59,8 +76,15 @@ Each of these is proved, up to where it says that the proof stops.
   shell, are only tested.
 - **Restart and hatching discard an egg only after** the player has agreed, or its dragon has been
   handed to the roost. Only hatching adds to the roost, and opening a friend's link saves no egg or
-  dragon. These rest on Stet's experimental model of a page, and don't say that the browser managed
-  to save. The first is proved of `game.discard_egg`, and wouldn't cover another way to empty a nest.
+  dragon. Nothing else saves an egg but rolling, resting, Undo and choosing a nest. That those four
+  save the right egg is only tested. These rest on Stet's experimental model of a page.
+- **A save replaces an egg just when it's the one that the player saw,** and leaves the other nests
+  and the roost alone. Adding a dragon keeps every other dragon and egg. That each control says
+  rightly which egg was seen is only tested, and so is reading the saved egg to compare it with.
+
+None of this says that the browser managed to save. If it couldn't, the page says so and plays on,
+and a dragon that hatched meanwhile is back in its egg after a reload. If another tab saves before
+that page does, the page saves nothing more until it's reloaded.
 
 These are checked as the page runs:
 
@@ -71,13 +95,14 @@ These are checked as the page runs:
 These are only tested, besides those named above:
 
 - Whole games in random caves, against a plain model of "How to play" (rules/model.tests).
-- The page: its controls, Undo, the calendar and forecast, stars, saving, and two tabs at once.
+- The page: its controls, Undo, the calendar and forecast, stars, saving, two tabs at once, and
+  its fit in windows from 320 pixels across or high.
 - The drawings, at a few pixels each, and otherwise by eye. The pixels follow a rolling egg along
   one winding route, and one flyer, one glider and one walker for several seconds.
 
-For someone who asks for less motion, the hatchling stands still, and only the words say how it gets
-about. Nothing checks the help's and the nests' advice against the rules, and nobody has listened to
-the sounds.
+For someone who asks for less motion, the hatchling is held still in the middle of its flight, glide
+or walk. No test checks the help's and the nests' advice against the rules, and nobody has listened
+to the sounds.
 
 ## The code
 
