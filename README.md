@@ -83,8 +83,8 @@ Each of these is proved, up to where it says that the proof stops.
   rightly which egg was seen is only tested, and so is reading the saved egg to compare it with.
 
 None of this says that the browser managed to save. If it couldn't, the page says so and plays on,
-and a dragon that hatched meanwhile is back in its egg after a reload. If another tab saves before
-that page does, the page saves nothing more until it's reloaded.
+and a reload goes back to the last save that worked. If another tab saves before that page manages
+to, the page saves nothing more until it's reloaded.
 
 These are checked as the page runs:
 
