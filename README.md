@@ -22,8 +22,6 @@ The spec doesn't settle these.
   the ones that are shown blowing are the next night's.
 - **Should it be playable without sight?** A screen reader is told where the egg is and what tonight
   will bring, but not where the vents are.
-- **Are the nests final?** Eggs, roosts and links hold only moves. So a new map or calendar would
-  change the dragons that people have, and drop any whose moves it refuses.
 
 ## How to play
 
@@ -41,6 +39,10 @@ The spec doesn't settle these.
 Each of the six nests has three wishes to grant. The browser keeps each nest's egg, and a roost of
 your dragons, in which the same handling counts once. A copied link shows a dragon to a friend.
 If another tab has changed an egg since you saw it, your move or Restart is dropped, with a notice.
+
+**The six nests are final,** because eggs, roosts and links hold only moves. A change to a nest's
+tiles, start, growth days or name in links would alter or drop the dragons that people have. New
+nests may be added.
 
 ## The rules that it keeps
 
@@ -95,6 +97,8 @@ These are checked as the page runs:
 These are only tested, besides those named above:
 
 - Whole games in random caves, against a plain model of "How to play" (rules/model.tests).
+- That the six nests haven't changed in any tile, start, growth day or name, and that a sample of
+  old links from each gives the same dragons, with the same names (rules/final.tests).
 - The page: its controls, Undo, the calendar and forecast, stars, saving, two tabs at once, and
   its fit in windows from 320 pixels across or high.
 - The drawings, at a few pixels each, and otherwise by eye. The pixels follow a rolling egg along
