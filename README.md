@@ -99,14 +99,16 @@ These are only tested, besides those named above:
 - Whole games in random caves, against a plain model of "How to play" (rules/model.tests).
 - That the six nests haven't changed in any tile, start, growth day or name, and that a sample of
   old links from each gives the same dragons, with the same names (rules/final.tests).
+- That the help and each nest's advice agree with the rules. The tests try out what each sentence
+  says, and compare every word, so they fail if either changes alone (views/help.tests and
+  rules/advice.tests).
 - The page: its controls, Undo, the calendar and forecast, stars, saving, two tabs at once, and
   its fit in windows from 320 pixels across or high.
 - The drawings, at a few pixels each, and otherwise by eye. The pixels follow a rolling egg along
   one winding route, and one flyer, one glider and one walker for several seconds.
 
 For someone who asks for less motion, the hatchling is held still in the middle of its flight, glide
-or walk. No test checks the help's and the nests' advice against the rules, and nobody has listened
-to the sounds.
+or walk. Nobody has listened to the sounds.
 
 ## The code
 
