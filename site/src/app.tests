@@ -1,7 +1,9 @@
 import test_tabs { BrowserTab, TestColor, css, wait }
 import ./art/emblems
 import ./art/shapes { Color, at }
-import ./player { color_at, hex_at, open_cave, open_with_egg, picture, play, text_of, tile }
+import ./player {
+  color_at, hex_at, open_cave, open_with_egg, open_with_progress, picture, play, text_of, tile,
+}
 import ./rules/organs { Organ }
 
 with test_tabs
@@ -88,6 +90,15 @@ test "the forecast tells cold, wasted heat and growth apart" {
     == "It's warm here, but today isn't a growth day for the right wing."
   play(tab, "ESE")
   expect text_of(tab, ".forecast") == "Tonight: 3 heat for the left wing."
+}
+
+test "the forecast says when the geyser underneath will sleep" {
+  set_time_limit(120s)
+  tab = open_with_progress(`{"nest": "geysers", "eggs": {"geysers": "SENE"}}`)
+  expect text_of(tab, ".forecast") == "Tonight: 3 heat for the horns."
+  play(tab, "-")
+  expect text_of(tab, ".forecast")
+    == "This geyser sleeps tonight. It's cold here. Find a vent, with a forming organ underneath."
 }
 
 test "a refused roll says why, and leaves the egg where it was" {

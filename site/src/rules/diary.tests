@@ -42,12 +42,32 @@ test "each night is told as it was, on stone or a vent, and with lava or without
   ]
 }
 
-test "the weakest vent is still a vent, and a sleeping geyser is cold stone" {
+test "the weakest vent is still a vent, and a geyser is a geyser even when it sleeps" {
   expect entry(egg_of(:hollow, "SES--------"), 8)
     == "I slept with my fire gland over a vent. My fire gland took 1 heat."
   on_geyser = egg_of(:geysers, "EE--")
-  expect entry(on_geyser, 1) == "I slept with my fire gland over a vent. Nothing grew."
-  expect entry(on_geyser, 2) == "I slept with my fire gland on cold stone. Nothing grew."
+  expect entry(on_geyser, 1) == "I slept with my fire gland over a geyser. Nothing grew."
+  expect entry(on_geyser, 2) == "I slept with my fire gland on a sleeping geyser. Nothing grew."
+}
+
+test "the diary explains horns that lost a night to a sleeping geyser" {
+  egg = egg_of(:geysers, "SENE----------")
+  expect entry(egg, 1) == "I slept with my horns over a geyser. My horns took 3 heat."
+  expect entry(egg, 2) == "I slept with my horns on a sleeping geyser. Nothing grew."
+  expect explanation(egg, :horns)
+    == "They formed at the egg's tip on days 1 to 3, and got 6 heat from a geyser on nights 1 and 3."
+      + " The geyser slept on night 2. The heat on nights 5, 7 and 9 came too late."
+  expect Organ.all.filter(organ => explanation(egg, organ).contains("geyser")) == [:horns]
+}
+
+test "an organ's account gives a vent, a geyser and the lava in that order" {
+  egg = egg_of(:caldera, "SEE-------WN-WSES--")
+  expect egg.heat(:horns) == 7
+  expect explanation(egg, :horns)
+    == "They formed at the egg's tip on days 7 to 10, and got 3 heat from a vent on night 7,"
+      + " and 3 heat from a geyser on night 9, and 1 heat from the lava on night 8."
+      + " The geyser slept on night 10. The heat on nights 1, 2, 3, 4, 5 and 6 came too early."
+  expect entry(egg, 8).contains("on cold stone, beside the lava")
 }
 
 test "an organ's account has each source of its heat" {
