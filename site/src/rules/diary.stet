@@ -4,7 +4,7 @@ import ./cave { Night }
 import ./egg { Egg }
 import ./handling
 import ./organs { Days, Organ, heat_on_side_during }
-import ./pose { Side }
+import ./pose { Direction, Side }
 
 // Joins words as in "1, 2 and 3".
 pub fn listed(words: [Text]) -> Text {
@@ -12,14 +12,38 @@ pub fn listed(words: [Text]) -> Text {
   if words.size == 1 { last } else { "{words[..words.size - 1].join(", ")} and {last}" }
 }
 
+// An account gives the sources in this order.
+table Source | label: Str {
+  vent       | "a vent"
+  geyser     | "a geyser"
+  lava       | "the lava"
+}
+
 // One night's heat on one side.
-type Warming { night: Int, heat: Int, is_from_below: Bool }
+type Warming { night: Int, heat: Int, source: Source }
+
+// Whether a side lay on a vent or a geyser, or faced lava, going by the cave's own map.
+spec fn touched(source: Source, egg: Egg, night: Night, side: Side) -> Bool {
+  is_underneath = side == night.pose.up.opposite()
+  match source {
+    :vent => is_underneath and egg.cave.at(night.place) is :vent(_)
+    :geyser => is_underneath and egg.cave.at(night.place) is :geyser(_)
+    :lava => any way: Direction {
+      side == night.pose.facing(way) and egg.cave.at(night.place.next(way)) == :lava
+    }
+  }
+}
 
 spec fn really_happened(warming: Warming, egg: Egg, side: Side) -> Bool {
   night = egg.nights.get(warming.night - 1) else return false
   warming.heat == night.heat_on(side)
     and warming.heat > 0
-    and warming.is_from_below == (side == night.pose.up.opposite())
+    and touched(warming.source, egg, night, side)
+}
+
+spec fn lay_on_sleeping_geyser(number: Int, egg: Egg, side: Side) -> Bool {
+  night = egg.nights.get(number - 1) else return false
+  touched(:geyser, egg, night, side) and night.heat_on(side) == 0
 }
 
 spec fn heat_during(days: Days, all: [Warming]) -> Int {
@@ -44,15 +68,16 @@ fn warmings(egg: Egg, organ: Organ) -> List<Warming> {
     invariant heat_during(days, found) == heat_on_side_during(organ.side, days, egg.nights[..i])
 
     heat = night.heat_on(organ.side)
-    is_from_below = night.pose.down() == organ.side
-    if heat > 0 { found.push(Warming { night: i + 1, heat, is_from_below }) }
+    source: Source = if night.pose.down() == organ.side { :vent } else { :lava }
+    if heat > 0 { found.push(Warming { night: i + 1, heat, source }) }
   }
 
   found
 }
 
-// The nights that warmed an organ's side before, during and after its growth days.
-type Account { early: List<Warming>, taken: List<Warming>, late: List<Warming> }
+// The nights that warmed an organ's side before, during and after its growth days, and the growth
+// nights that it lost on a sleeping geyser.
+type Account { early: List<Warming>, taken: List<Warming>, late: List<Warming>, slept: List<Int> }
 
 fn account(egg: Egg, organ: Organ) -> Account {
   spec first = egg.calendar.of(organ).first
@@ -66,6 +91,12 @@ fn account(egg: Egg, organ: Organ) -> Account {
       and result.late.has(warming) == (happened and warming.night > last)
   }
 
+  // Every growth night that was lost on a sleeping geyser is told, and no other night is blamed.
+  claim every number: Int {
+    result.slept.has(number)
+      == (first <= number <= last and lay_on_sleeping_geyser(number, egg, organ.side))
+  }
+
   // The diary's figures never disagree with the body that they explain.
   claim result.taken.sum(warming => warming.heat) == egg.heat(organ)
 
@@ -75,6 +106,7 @@ fn account(egg: Egg, organ: Organ) -> Account {
     early: all.filter(warming => warming.night < days.first),
     taken: all.filter(warming => days.has(warming.night)),
     late: all.filter(warming => warming.night > days.last),
+    slept: [],
   }
 }
 
@@ -85,10 +117,12 @@ fn on_nights(some_warmings: [Warming]) -> Text {
 
 fn sources(taken: [Warming]) -> Text {
   var parts = List<Text>()
-  for (source, is_from_below) in [("a vent", true), ("the lava", false)] {
-    share = taken.filter(warming => warming.is_from_below == is_from_below)
+  for source in Source.all {
+    share = taken.filter(warming => warming.source == source)
     heat = share.sum(warming => warming.heat)
-    if heat > 0 { parts.push("{heat} heat from {source} {on_nights(share)}") }
+    if heat > 0 {
+      parts.push("{heat} heat from {source.label} {on_nights(share)}")
+    }
   }
 
   if parts.is_empty() { "no heat at all" } else { parts.join(", and ") }
@@ -102,7 +136,7 @@ pub fn verdict(body: Body, organ: Organ) -> Text {
 // Why an organ turned out as it did, and what heat was wasted on its side.
 pub fn explanation(egg: Egg, organ: Organ) -> Text {
   days = egg.calendar.of(organ)
-  Account { early, taken, late } = account(egg, organ)
+  Account { early, taken, late, .. } = account(egg, organ)
 
   subject = if organ.is_plural { "They" } else { "It" }
   var text = "{subject} formed at the egg's {organ.side.label} on days {days.first} to {days.last}"

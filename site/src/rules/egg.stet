@@ -25,6 +25,13 @@ pub type Egg {
   claim @nights.size <= 10
   // A trail never doubles back, since going back shortens it instead.
   claim every i in 1..@trail.size { @trail[i] != @trail[i - 1].opposite() }
+  // Each night's heat came from the tiles where the egg lay, so the map tells its source.
+  claim every i, night in @nights { night.from_below == @cave.at(night.place).heat(i + 1) }
+  claim every night in @nights {
+    every way: Direction {
+      night.lava.has(way) == (@cave.at(night.place.next(way)) == :lava)
+    }
+  }
 
 pub fn Egg.new(cave: Cave, calendar: Calendar) -> Egg {
   claim result.cave == cave and result.calendar == calendar and result.place == cave.start

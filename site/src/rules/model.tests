@@ -11,7 +11,16 @@ import ./pose { Direction }
 // Each organ sits in one of six slots, which are fixed to the cave.
 type Slot = north | east | south | west | top | bottom
 
-data Part { organ: Organ, slot: Slot, days: Days, heats: List<Int> = [] }
+// The map's symbol that a part lay on or faced for one night, and the heat that came from it.
+data Contact { night: Int, symbol: u8, heat: Int }
+
+data Part {
+  organ: Organ,
+  slot: Slot,
+  days: Days,
+  heats: List<Int> = [],
+  contacts: List<Contact> = [],
+}
 
 data Model {
   map: Text,
@@ -83,6 +92,15 @@ fn Model.rest(edit self) {
     is_growing = @parts[i].days.first <= @day <= @parts[i].days.last
     heat = if is_growing { @heat_at(@parts[i].slot) } else { 0 }
     @parts[i].heats.push(heat)
+
+    slot = @parts[i].slot
+    if slot == :bottom or @symbol_at(slot) == '~' {
+      @parts[i].contacts.push(Contact {
+        night: @day,
+        symbol: @symbol_at(slot),
+        heat: @heat_at(slot),
+      })
+    }
   }
 
   @trail.clear()
@@ -116,8 +134,11 @@ fn random_start(seed: u32) -> (Egg, Model) {
 }
 
 fn expect_entry_fits(entry: Str, dusk: Model, dawn: Model) {
-  expect entry.contains("over a vent") == (dusk.heat_at(:bottom) > 0)
-  expect entry.contains("on cold stone") == (dusk.heat_at(:bottom) == 0)
+  (bed, is_warm) = (dusk.symbol_at(:bottom), dusk.heat_at(:bottom) > 0)
+  expect entry.contains("over a vent") == (bed is '1'..='3')
+  expect entry.contains("over a geyser") == (bed is 'o' | 'e' and is_warm)
+  expect entry.contains("on a sleeping geyser") == (bed is 'o' | 'e' and not is_warm)
+  expect entry.contains("on cold stone") == (bed is '.' | 'E')
   expect entry.contains("beside the lava") == Slot.all.any(slot => dusk.symbol_at(slot) == '~')
   for part in dawn.parts {
     (noun, heat) = (part.organ.noun, part.heats[dusk.day - 1])
@@ -125,6 +146,41 @@ fn expect_entry_fits(entry: Str, dusk: Model, dawn: Model) {
     expect entry.contains("{noun} took") == (heat > 0)
     expect entry.contains("{noun} took {heat} heat") == (heat > 0)
   }
+}
+
+fn nights_of(contacts: [Contact]) -> Text {
+  var text = if contacts.size == 1 { "night " } else { "nights " }
+  for i, contact in contacts {
+    if i > 0 {
+      text += if i == contacts.size - 1 { " and " } else { ", " }
+    }
+
+    text += "{contact.night}"
+  }
+
+  text
+}
+
+// All that the diary should say of an organ, once it has said where the organ formed.
+fn Part.account(self) -> Text {
+  growing = @contacts.filter(contact => @days.first <= contact.night <= @days.last)
+  var shares = List<Text>()
+  for (source, symbols) in [("a vent", "123"), ("a geyser", "oe"), ("the lava", "~")] {
+    share = growing.filter(contact => contact.heat > 0 and symbols.has(contact.symbol))
+    if share.is_empty() { continue }
+    shares.push("{share.sum(contact => contact.heat)} heat from {source} on {nights_of(share)}")
+  }
+
+  var text = "on days {@days.first} to {@days.last}, and got "
+  text += if shares.is_empty() { "no heat at all." } else { "{shares.join(", and ")}." }
+
+  slept = growing.filter(contact => contact.heat == 0 and contact.symbol is 'o' | 'e')
+  early = @contacts.filter(contact => contact.heat > 0 and contact.night < @days.first)
+  late = @contacts.filter(contact => contact.heat > 0 and contact.night > @days.last)
+  if not slept.is_empty() { text += " The geyser slept on {nights_of(slept)}." }
+  if not early.is_empty() { text += " The heat on {nights_of(early)} came too early." }
+  if not late.is_empty() { text += " The heat on {nights_of(late)} came too late." }
+  text
 }
 
 test "an egg, its calendar and its diary agree with a plain model" (
@@ -157,5 +213,9 @@ test "an egg, its calendar and its diary agree with a plain model" (
   for part in model.parts {
     expect List.filled_by(10, i => Int(egg.intake_on(part.organ, i + 1))) == part.heats
     expect Body.inside(egg).heat.of(part.organ) == part.heats.sum()
+
+    subject = if part.organ is :horns | :scales { "They" } else { "It" }
+    expect diary.explanation(egg, part.organ)
+      == "{subject} formed at the egg's {part.organ.side.label} {part.account()}"
   }
 }
