@@ -16,8 +16,6 @@ The spec doesn't settle these.
 - **Should Undo take back a roll that went back along today's trail?** It doesn't. After a night, a
   roll north and a roll south, Undo takes back the night. Nor does it restore a trail that a stray
   click has replaced. To do so, the page would have to keep more than the egg's saved moves.
-- **Should the diary name geysers?** It calls one that blew "a vent" and one that slept "cold
-  stone", so it doesn't explain a night that was lost to bad timing.
 - **Should the geysers change over at dawn?** They change at once, so during the moment of darkness
   the ones that are shown blowing are the next night's.
 - **Should it be playable without sight?** A screen reader is told where the egg is and what tonight
@@ -32,7 +30,8 @@ The spec doesn't settle these.
   rolls.
 - **Rest** (R). A vent warms the underside by its number, lava warms a side that faces it by 1, and
   a geyser gives 3 on alternate nights. With 0 heat an organ is tiny, with 1–3 small, with 4–6
-  full-grown, and with more enormous. Scales are white, green, red or gold instead.
+  full-grown, and with more enormous. Scales are white, green, red or gold instead. The forecast
+  warns when the geyser underneath will sleep, and the diary tells each growth night lost that way.
 - **Hatch** it after the tenth night. Until then, Undo (Z) takes back the latest night or roll, one
   for each press. A roll that you rolled back the same day is already gone, so Undo passes over it.
 
@@ -64,10 +63,12 @@ Each of these is proved, up to where it says that the proof stops.
 - **A roll is refused just when** rock or lava is in the way, ten nights have passed, or today's
   trail has four rolls and this one doesn't go back along it. So the egg is never in lava or rock.
   Finding the route to a clicked tile is only tested.
-- **The diary's account of an organ is true.** It has every night that warmed that side and no
-  other, as too early, in time or too late, and the heat that came in time adds up to the organ's.
-  The fault that a hatchling blames is one that it has. Putting these into words is only tested, and
-  so are the night-by-night entries.
+- **The diary's account of an organ is true and complete.** It has every night that warmed that side
+  and no other, as too early, in time or too late, and the heat that came in time adds up to the
+  organ's. Each night's heat is put down to the vent, geyser or lava that the side really lay on or
+  faced. It lists exactly the growth nights on which that side lay on a sleeping geyser. The fault
+  that a hatchling blames is one that it has. Putting these into words, in order, is only tested,
+  and so are the night-by-night entries.
 - **Following a wish's hint grants the wish.** That's proved of the figures that the hint is written
   from. Its wording is only tested, and so is that one egg can follow all three hints in each nest.
 - **An egg's saved moves replay to the same egg.** That holds for a new egg, and every roll and

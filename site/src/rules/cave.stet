@@ -25,6 +25,8 @@ pub fn Tile.heat(self, night: Int) -> Heat {
   }
 }
 
+pub fn Tile.sleeps_on(self, night: Int) -> Bool { self is :geyser(_) and @heat(night) == 0 }
+
 pub data Place { column: Int, row: Int }
 
 pub fn Place.next(self, direction: Direction) -> Place {

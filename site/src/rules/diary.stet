@@ -1,6 +1,6 @@
 // The hatchling's diary, in which it explains its body from the nights that it had in the egg.
 import ./body { Body, Build, adjective }
-import ./cave { Night }
+import ./cave { Night, Tile }
 import ./egg { Egg }
 import ./handling
 import ./organs { Days, Organ, heat_on_side_during }
@@ -68,8 +68,22 @@ fn warmings(egg: Egg, organ: Organ) -> List<Warming> {
     invariant heat_during(days, found) == heat_on_side_during(organ.side, days, egg.nights[..i])
 
     heat = night.heat_on(organ.side)
-    source: Source = if night.pose.down() == organ.side { :vent } else { :lava }
+    below: Source = if egg.cave.at(night.place) is :geyser(_) { :geyser } else { :vent }
+    source: Source = if night.pose.down() == organ.side { below } else { :lava }
     if heat > 0 { found.push(Warming { night: i + 1, heat, source }) }
+  }
+
+  found
+}
+
+fn nights_on_sleeping_geyser(egg: Egg, side: Side) -> List<Int> {
+  var found = List<Int>()
+  for i, night in egg.nights {
+    invariant every number: Int {
+      found.has(number) == (number <= i and lay_on_sleeping_geyser(number, egg, side))
+    }
+
+    if night.pose.down() == side and egg.cave.at(night.place).sleeps_on(i + 1) { found.push(i + 1) }
   }
 
   found
@@ -106,14 +120,16 @@ fn account(egg: Egg, organ: Organ) -> Account {
     early: all.filter(warming => warming.night < days.first),
     taken: all.filter(warming => days.has(warming.night)),
     late: all.filter(warming => warming.night > days.last),
-    slept: [],
+    slept: nights_on_sleeping_geyser(egg, organ.side).filter(number => days.has(number)),
   }
 }
 
-fn on_nights(some_warmings: [Warming]) -> Text {
-  numbers = listed(some_warmings.map(warming => "{warming.night}"))
-  if some_warmings.size == 1 { "on night {numbers}" } else { "on nights {numbers}" }
+fn on_nights(numbers: [Int]) -> Text {
+  noun = if numbers.size == 1 { "night" } else { "nights" }
+  "on {noun} {listed(numbers.map(number => "{number}"))}"
 }
+
+fn when_given(heats: [Warming]) -> Text { on_nights(heats.map(warming => warming.night)) }
 
 fn sources(taken: [Warming]) -> Text {
   var parts = List<Text>()
@@ -121,7 +137,7 @@ fn sources(taken: [Warming]) -> Text {
     share = taken.filter(warming => warming.source == source)
     heat = share.sum(warming => warming.heat)
     if heat > 0 {
-      parts.push("{heat} heat from {source.label} {on_nights(share)}")
+      parts.push("{heat} heat from {source.label} {when_given(share)}")
     }
   }
 
@@ -136,13 +152,14 @@ pub fn verdict(body: Body, organ: Organ) -> Text {
 // Why an organ turned out as it did, and what heat was wasted on its side.
 pub fn explanation(egg: Egg, organ: Organ) -> Text {
   days = egg.calendar.of(organ)
-  Account { early, taken, late, .. } = account(egg, organ)
+  Account { early, taken, late, slept } = account(egg, organ)
 
   subject = if organ.is_plural { "They" } else { "It" }
   var text = "{subject} formed at the egg's {organ.side.label} on days {days.first} to {days.last}"
   text += ", and got {sources(taken)}."
-  if not early.is_empty() { text += " The heat {on_nights(early)} came too early." }
-  if not late.is_empty() { text += " The heat {on_nights(late)} came too late." }
+  if not slept.is_empty() { text += " The geyser slept {on_nights(slept)}." }
+  if not early.is_empty() { text += " The heat {when_given(early)} came too early." }
+  if not late.is_empty() { text += " The heat {when_given(late)} came too late." }
   text
 }
 
@@ -151,9 +168,17 @@ pub fn entry(egg: Egg, number: Int) -> Text {
   night = egg.nights[number - 1]
   grown = Organ.all.filter_map(organ => growth(organ, egg.calendar.of(organ), number, night))
   outcome = if grown.is_empty() { "Nothing grew." } else { "My {grown.join(", and my ")}." }
-  bed = if night.from_below == 0 { "on cold stone" } else { "over a vent" }
+  bed = bed_on(egg.cave.at(night.place), number)
   beside = if night.lava.is_empty() { "" } else { ", beside the lava" }
   "I slept with my {Organ.on(night.pose.down()).noun} {bed}{beside}. {outcome}"
+}
+
+fn bed_on(tile: Tile, number: Int) -> Str {
+  match tile {
+    :vent(_) => "over a vent"
+    :geyser(_) => if tile.sleeps_on(number) { "on a sleeping geyser" } else { "over a geyser" }
+    :floor | :rock | :lava => "on cold stone"
+  }
 }
 
 fn growth(organ: Organ, days: Days, number: Int, night: Night) -> Text? {

@@ -16,6 +16,11 @@ table apology(refusal: Refusal) -> Str {
 
 fn forecast(egg: Egg) -> Text {
   if egg.is_ready() { return "Something is tapping on the shell." }
+  is_asleep = egg.cave.at(egg.place).sleeps_on(egg.day())
+  if is_asleep { "This geyser sleeps tonight. {heat_tonight(egg)}" } else { heat_tonight(egg) }
+}
+
+fn heat_tonight(egg: Egg) -> Text {
   fed = Organ.all.filter(organ => egg.intake_tonight(organ) > 0)
   gains = fed.map(organ => "{egg.intake_tonight(organ)} heat for the {organ.noun}")
   if not gains.is_empty() { return "Tonight: {listed(gains)}." }
