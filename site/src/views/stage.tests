@@ -1,4 +1,4 @@
-import test_tabs { css, wait }
+import test_tabs { BrowserTab, css, wait }
 import ../art/shapes { at }
 import ../player {
   color_at, open_cave, open_page, open_with_progress, picture, play, text_of, tile,
@@ -40,4 +40,20 @@ test "a geyser is drawn awake on just the days when it will blow" {
   play(tab, "-")
   wait(2s)
   expect color_at(tab, odd).r < 100 and color_at(tab, even).r > 200
+}
+
+// Even at midnight, a geyser's fire is far redder than its sleeping pool.
+fn is_blowing(tab: BrowserTab, column: Int, row: Int) -> Bool {
+  color_at(tab, tile(column, row) + at(20.0, 8.0)).r > 128
+}
+
+test "a night shows the geysers that blew in it, and they change over at dawn" {
+  set_time_limit(120s)
+  tab = open_with_progress(`{"nest": "geysers", "eggs": {"geysers": "SENE"}}`)
+  tab.click("Rest for the night")
+  wait(750ms)
+  expect is_blowing(tab, 3, 1) and not is_blowing(tab, 2, 2)
+  wait(1s)
+  expect not is_blowing(tab, 3, 1) and is_blowing(tab, 2, 2)
+  expect text_of(tab, ".forecast").starts_with("This geyser sleeps tonight.")
 }
