@@ -57,3 +57,52 @@ test "a night shows the geysers that blew in it, and they change over at dawn" {
   expect not is_blowing(tab, 3, 1) and is_blowing(tab, 2, 2)
   expect text_of(tab, ".forecast").starts_with("This geyser sleeps tonight.")
 }
+
+// Geyser Field's geysers for odd and even nights, but for the odd one that the egg is to lie on.
+const odd_geysers = [(3, 1), (1, 4), (6, 5)]
+const even_geysers = [(6, 1), (2, 2), (5, 4), (3, 5)]
+
+// A glow from below reddens the blue wing that's marked low on this egg's shell.
+fn is_glowing(tab: BrowserTab) -> Bool {
+  color = color_at(tab, tile(6, 3) + at(14.0, 18.0))
+  color.r + 20 > color.b
+}
+
+fn expect_picture_of(night: Int, tab: BrowserTab) {
+  for (column, row) in odd_geysers[..] + even_geysers {
+    blows = odd_geysers.has((column, row)) == (night % 2 == 1)
+    expect (night, column, row, is_blowing(tab, column, row)) == (night, column, row, blows)
+  }
+
+  expect (night, is_glowing(tab)) == (night, night % 2 == 1)
+}
+
+// Nothing grows on these nights, so no other glow hides the egg's.
+test "each frame has the geysers and the glow of the latest night until dawn, and then the next's" {
+  set_time_limit(120s)
+  tab = open_with_progress(`{"nest": "geysers", "eggs": {"geysers": "SENE----"}}`)
+  wait(500ms)
+  for night in [5, 6] {
+    expect_picture_of(night, tab)
+    play(tab, "-")
+    for _ in 0..5 {
+      wait(250ms)
+      expect_picture_of(night, tab)
+    }
+
+    wait(500ms)
+  }
+
+  expect_picture_of(7, tab)
+}
+
+test "in the dark, Undo changes the geysers at once, and so does another night, but not a roll" {
+  set_time_limit(120s)
+  tab = open_with_progress(`{"nest": "geysers", "eggs": {"geysers": "SENE----"}}`)
+  wait(500ms)
+  for (keys, night) in [("r", 5), ("r", 6), ("z z", 5), ("r r z", 6), ("r up down", 6)] {
+    for key in keys.split(' ') { tab.press(key) }
+    wait(750ms)
+    expect_picture_of(night, tab)
+  }
+}
