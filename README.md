@@ -16,8 +16,6 @@ The spec doesn't settle these.
 - **Should Undo take back a roll that went back along today's trail?** It doesn't. After a night, a
   roll north and a roll south, Undo takes back the night. Nor does it restore a trail that a stray
   click has replaced. To do so, the page would have to keep more than the egg's saved moves.
-- **Should the geysers change over at dawn?** They change at once, so during the moment of darkness
-  the ones that are shown blowing are the next night's.
 - **Should it be playable without sight?** A screen reader is told where the egg is and what tonight
   will bring, but not where the vents are.
 
@@ -32,6 +30,8 @@ The spec doesn't settle these.
   a geyser gives 3 on alternate nights. With 0 heat an organ is tiny, with 1–3 small, with 4–6
   full-grown, and with more enormous. Scales are white, green, red or gold instead. The forecast
   warns when the geyser underneath will sleep, and the diary tells each growth night lost that way.
+  While it's dark, the geysers and the glow under the egg are those of the night that's passing.
+  They change at dawn, or at once on Undo. An egg that's rolled in the dark glows by its new tile.
 - **Hatch** it after the tenth night. Until then, Undo (Z) takes back the latest night or roll, one
   for each press. A roll that you rolled back the same day is already gone, so Undo passes over it.
 
@@ -106,7 +106,8 @@ These are only tested, besides those named above:
 - The page: its controls, Undo, the calendar and forecast, stars, saving, two tabs at once, and
   its fit in windows from 320 pixels across or high.
 - The drawings, at a few pixels each, and otherwise by eye. The pixels follow a rolling egg along
-  one winding route, and one flyer, one glider and one walker for several seconds.
+  one winding route, Geyser Field through two nights, and one flyer, one glider and one walker for
+  several seconds.
 
 For someone who asks for less motion, the hatchling is held still in the middle of its flight, glide
 or walk. Nobody has listened to the sounds.

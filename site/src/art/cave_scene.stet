@@ -20,7 +20,10 @@ pub data Lag { rolls: List<Direction> = [], share: F64 = 0.0 }
 pub fn draw(pen: Pen, egg: Egg, lag: Lag, preview: [Direction], night: F64, time: F64) {
   (center, tumble) = where_shown(egg, lag)
   is_settled = lag.rolls.is_empty()
-  terrain.draw(pen, egg.cave, egg.day(), time)
+
+  // The egg is already in its next day, but the geysers don't change over until dawn.
+  night_shown = if night < 1.0 { egg.nights.size } else { egg.day() }
+  terrain.draw(pen, egg.cave, night_shown, time)
   mother.draw(pen, center, nightfall.depth(night), time)
   draw_trail(pen, egg)
   if not preview.is_empty() {
@@ -29,7 +32,7 @@ pub fn draw(pen: Pen, egg: Egg, lag: Lag, preview: [Direction], night: F64, time
 
   if is_settled { draw_heat_from_lava(pen, egg, time) }
 
-  warmth = if is_settled { F64(egg.tonight().from_below) / 3.0 } else { 0.0 }
+  warmth = if is_settled { F64(egg.cave.at(egg.place).heat(night_shown)) / 3.0 } else { 0.0 }
   oval(pen, center + at(2.0, 20.0), 38.0, 22.0, darkness.faded(0.5 - 0.5 * warmth))
   lift = 16.0 + 10.0 * (tumble.share * pi).sin()
   wobble = if egg.is_ready() {

@@ -106,3 +106,13 @@ test "in the dark, Undo changes the geysers at once, and so does another night, 
     expect_picture_of(night, tab)
   }
 }
+
+test "an egg that's rolled in the dark glows just if its new geyser is blowing" {
+  set_time_limit(120s)
+  (moves, glows) = each(("SENE----", false), ("SENE-----", true))
+  tab = open_with_progress(`{"nest": "geysers", "eggs": {"geysers": "` + moves + `"}}`)
+  wait(500ms)
+  play(tab, "-WS")
+  wait(750ms)
+  expect (color_at(tab, tile(5, 4) + at(0.0, 18.0)).r > 64) == glows
+}
