@@ -126,6 +126,22 @@ test "Undo takes back a night, and then the roll before it" {
   expect picture(tab).contains("column 3, row 3")
 }
 
+test "Undo says whether it will take back a roll or a night" {
+  set_time_limit(120s)
+  tab = open_cave()
+  expect tab.is_disabled("Undo")
+  for (move, label) in [
+    ("E", "Undo roll"), ("-", "Undo night"), ("N", "Undo roll"), ("S", "Undo night"),
+  ] {
+    play(tab, move)
+    expect tab.texts(css(".half")) == [label, "Restart"]
+  }
+
+  tab.click("Undo night")
+  expect text_of(tab, ".panel > header > *") == "Day 1 of 10 | 3 rolls left"
+  expect tab.is_enabled("Undo roll")
+}
+
 test "a night shows the organ that it fed, until dawn" {
   set_time_limit(120s)
   tab = open_cave()
