@@ -33,6 +33,8 @@ fn heat_tonight(egg: Egg) -> Text {
   "It's warm here, but today isn't a growth day for the {warmed.map(organ => "{organ.noun}").join(" or ")}."
 }
 
+fn undo_label(egg: Egg) -> Str { "Undo" }
+
 const welcome =
   "Each organ grows on its own side of the egg. Roll that side onto a vent while it's forming."
 
@@ -92,7 +94,7 @@ view Controls() {
         data-tip-keys="Z"
         on.click={game.undo()}
       >
-        <Icon name={icons.undo_2}/>"Undo"
+        <Icon name={icons.undo_2}/>{undo_label(game.egg)}
       </button>
       <button class="half" disabled={game.is_untouched} on.click={game.start_over()}>
         "Restart"

@@ -29,3 +29,23 @@ test "the forecast goes on after the warning, and has none on hatching day" {
   expect forecast_after("SENE-SS------") == "{warning}Tonight: 1 heat for the fire gland."
   expect forecast_after("SENE-WS---------") == "Something is tapping on the shell."
 }
+
+// The button's words for what Undo does to this egg, going by the day and the trail.
+fn effect_of_undo(nest: Nest, egg: Egg) -> Str {
+  moves = handling.without_last_move(handling.write(egg))
+  undone = handling.replay(nest, moves) else panic("a move was refused")
+  if undone == egg { return "Undo" }
+  if undone.rested() == egg { return "Undo night" }
+  expect undone.nights == egg.nights and undone.trail == egg.trail[..egg.trail.size - 1]
+  "Undo roll"
+}
+
+// None stands for a night.
+test "Undo takes back what its button says" (nest: Nest, moves: List<Direction?>) {
+  var egg = nest.new_egg()
+  expect undo_label(egg) == effect_of_undo(nest, egg)
+  for move in moves {
+    egg = (if move is some(direction) { egg.rolled(direction) } else { egg.rested() }) else continue
+    expect undo_label(egg) == effect_of_undo(nest, egg)
+  }
+}
