@@ -13,9 +13,6 @@ It's written in Stet, whose pages are experimental, and has been tried only in C
 
 The spec doesn't settle these.
 
-- **Should Undo take back a roll that went back along today's trail?** It doesn't. After a night, a
-  roll north and a roll south, Undo takes back the night. Nor does it restore a trail that a stray
-  click has replaced. To do so, the page would have to keep more than the egg's saved moves.
 - **Should it be playable without sight?** A screen reader is told where the egg is and what tonight
   will bring, but not where the vents are.
 
@@ -34,6 +31,7 @@ The spec doesn't settle these.
   They change at dawn, or at once on Undo. An egg that's rolled in the dark glows by its new tile.
 - **Hatch** it after the tenth night. Until then, Undo (Z) takes back the latest night or roll, one
   for each press. A roll that you rolled back the same day is already gone, so Undo passes over it.
+  Its button says which it will be: "Undo night" or "Undo roll".
 
 Each of the six nests has three wishes to grant. The browser keeps each nest's egg, and a roost of
 your dragons, in which the same handling counts once. A copied link shows a dragon to a friend.
@@ -74,6 +72,9 @@ Each of these is proved, up to where it says that the proof stops.
 - **An egg's saved moves replay to the same egg.** That holds for a new egg, and every roll and
   night keeps it so. Putting the moves in the browser's storage or a link, and reading them out, are
   only tested.
+- **Undo takes back what its button says.** An egg's moves without the last give an egg that's one
+  night behind it if the last is called a night, and one roll behind if it's called a roll. Putting
+  that word on the button, and replaying those moves when it's pressed, are only tested.
 - **The picture of a rolling egg starts from the right orientation:** the one that the rolls still
   to be shown will turn into the real egg's. Queueing those rolls, and placing and painting the
   shell, are only tested.

@@ -69,9 +69,11 @@ main { display: grid; grid-template: auto 1fr / minmax(0, 1fr) var(--panel-width
 /* The controls. */
 
 .controls { display: grid; grid-template-columns: auto 1fr; gap: 0.75rem }
-.actions { display: grid; grid-template-columns: 1fr 1fr; gap: 0.4rem }
+/* Undo has room for its longest label, so that no button moves when that changes. */
+.actions { display: grid; grid-template-columns: minmax(0, 3fr) minmax(0, 2fr); gap: 0.4rem }
 .actions button { height: auto; touch-action: manipulation }
 .actions button:not(.half) { grid-column: span 2 }
+.actions .half { padding-inline: 0.25rem }
 
 .forecast {
   grid-column: 1 / -1;
@@ -224,6 +226,10 @@ dialog.popup { width: min(50rem, 100vw - 1rem); max-width: none }
   .calendar .emblem { width: 1.15rem }
   .days { width: 39vw }
   .total { min-width: 4.4rem }
+}
+
+@media (max-width: 24rem) {
+  .actions .half svg { display: none }
 }
 
 @media (max-width: 22rem) {

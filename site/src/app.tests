@@ -120,7 +120,7 @@ test "Undo takes back a night, and then the roll before it" {
   play(tab, "E")
   tab.click("Rest for the night")
   expect text_of(tab, ".panel > header > *") == "Day 2 of 10 | 4 rolls left"
-  tab.click("Undo")
+  tab.click("Undo night")
   expect text_of(tab, ".panel > header > *") == "Day 1 of 10 | 3 rolls left"
   tab.press("z")
   expect picture(tab).contains("column 3, row 3")
@@ -224,6 +224,21 @@ test "any window shows the whole cave, has room to swipe past it, and cuts off n
   }
 
   expect misfits == []
+}
+
+test "each of Undo's labels fits its button, and moves no other" {
+  set_time_limit(120s)
+  tab = open_cave()
+  for width in [320, 353, 385, 1280] {
+    tab.resize(width, 800)
+    places = tab.bounding_boxes(css(".actions button"))
+    for key in ["right", "r", "z", "z"] {
+      tab.press(key)
+      is_cut_off = tab.overflows_horizontally(css("html, .controls, .actions, .actions button"))
+      expect (width, key, is_cut_off) == (width, key, false)
+      expect tab.bounding_boxes(css(".actions button")) == places
+    }
+  }
 }
 
 test "the lava stands still for someone who asks for less motion" {

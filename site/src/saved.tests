@@ -15,7 +15,7 @@ test "each nest keeps its egg, through a reload too, and Undo still works" {
   tab.click("Nest 2: Crooked Ledge")
   tab.click("Warm Hollow")
   expect text_of(tab, ".panel > header > *") == "Day 2 of 10 | 3 rolls left"
-  tab.click("Undo")
+  tab.click("Undo roll")
   expect picture(tab).ends_with("column 4, row 3, with its left wing underneath.")
 }
 
@@ -89,7 +89,7 @@ test "whatever is done in a tab that missed a save, it keeps the newer egg and g
   (shown, clicks) = each(
     ("E-", "Roll north"),
     ("E-", "Rest for the night"),
-    ("E-", "Undo"),
+    ("E-", "Undo night"),
     ("E-", "Restart, Start again"),
     ("E-", "Nest 1: Warm Hollow, Warm Hollow"),
     ("E----------", "Hatch the egg, Back to my egg"),

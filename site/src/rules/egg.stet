@@ -28,8 +28,9 @@ pub type Egg {
   // Each night's heat came from the tiles where the egg lay, so the map tells its source.
   claim every i, night in @nights { night.from_below == @cave.at(night.place).heat(i + 1) }
   claim every night in @nights {
-    @cave.at(night.place).is_open()
-      and every way: Direction { night.lava.has(way) == (@cave.at(night.place.next(way)) == :lava) }
+    @cave.at(night.place).is_open() and every way: Direction {
+      night.lava.has(way) == (@cave.at(night.place.next(way)) == :lava)
+    }
   }
 
 pub fn Egg.new(cave: Cave, calendar: Calendar) -> Egg {

@@ -103,3 +103,27 @@ pub proof fn roll_survives_saving(start: Egg, egg: Egg, direction: Direction, ne
 }
 
 pub fn without_last_move(handling: Str) -> Text { handling.first_bytes(max(handling.size - 1, 0)) }
+
+pub type Move = roll | night
+
+pub fn last_move(handling: Str) -> Move? {
+  symbol = try handling.bytes.last()
+  if symbol == '-' { :night } else { :roll }
+}
+
+// Undo's button names the last move, and Undo replays all but that one.
+pub proof fn undo_takes_back_the_move_named(start: Egg, handling: Str, egg: Egg) {
+  require played_from(start, handling.bytes) == egg
+
+  spec undone = played_from(start, without_last_move(handling).bytes)
+  claim match last_move(handling) {
+    some(:night) => undone is some(before) and before.rested() == egg
+    some(:roll) => undone is some(before) and any way: Direction { before.rolled(way) == egg }
+    none => egg == start
+  }
+
+  if handling.size > 0 {
+    prove handling.bytes[handling.size - 1] < 128
+    prove without_last_move(handling).bytes == handling.bytes[..handling.size - 1]
+  }
+}

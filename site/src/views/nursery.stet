@@ -3,6 +3,7 @@ import icons { Icon }
 import ../game
 import ../rules/diary { listed }
 import ../rules/egg { Egg, Refusal, days_to_hatch }
+import ../rules/handling
 import ../rules/organs { Organ }
 import ./calendar { Calendar }
 import ./compass { Compass }
@@ -33,7 +34,13 @@ fn heat_tonight(egg: Egg) -> Text {
   "It's warm here, but today isn't a growth day for the {warmed.map(organ => "{organ.noun}").join(" or ")}."
 }
 
-fn undo_label(egg: Egg) -> Str { "Undo" }
+fn undo_label(egg: Egg) -> Str {
+  match handling.last_move(handling.write(egg)) {
+    some(:roll) => "Undo roll"
+    some(:night) => "Undo night"
+    none => "Undo"
+  }
+}
 
 const welcome =
   "Each organ grows on its own side of the egg. Roll that side onto a vent while it's forming."

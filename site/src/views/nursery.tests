@@ -1,5 +1,4 @@
 import random
-import ../rules/handling
 import ../rules/nests { Nest }
 import ../rules/pose { Direction }
 
