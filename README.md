@@ -9,13 +9,6 @@ It's written in Stet, whose pages are experimental, and has been tried only in C
     stet test           # the page tests need Chromium
     stet prove
 
-## Open questions
-
-The spec doesn't settle these.
-
-- **Should it be playable without sight?** A screen reader is told where the egg is and what tonight
-  will bring, but not where the vents are.
-
 ## How to play
 
 - **Hold the egg to the lava** (H) to see what's forming. The horns, tail, fire gland, scales and
@@ -36,6 +29,8 @@ The spec doesn't settle these.
 Each of the six nests has three wishes to grant. The browser keeps each nest's egg, and a roost of
 your dragons, in which the same handling counts once. A copied link shows a dragon to a friend.
 If another tab has changed an egg since you saw it, your move or Restart is dropped, with a notice.
+A screen reader finds a "Map of the cave" after the picture, with the column and row of every vent,
+geyser, lava tile and rock. It's there to be read at will, and no move has it read out again.
 
 **The six nests are final,** because eggs, roosts and links hold only moves. A change to a nest's
 tiles, start, growth days or name in links would alter or drop the dragons that people have. New
@@ -106,6 +101,8 @@ These are only tested, besides those named above:
   rules/advice.tests).
 - The page: its controls, Undo, the calendar and forecast, stars, saving, two tabs at once, and
   its fit in windows from 320 pixels across or high.
+- That each nest's cave can be drawn from the map that a screen reader gets. That's read from the
+  markup, and hasn't been tried with a real screen reader.
 - The drawings, at a few pixels each, and otherwise by eye. The pixels follow a rolling egg along
   one winding route, Geyser Field through two nights, and one flyer, one glider and one walker for
   several seconds.

@@ -7,6 +7,7 @@ import ./rules/body { Body }
 import ./saved
 import ./sharing
 import ./sound
+import ./views/cave_map { CaveMap }
 import ./views/diary_page { DiaryPage }
 import ./views/masthead { Masthead }
 import ./views/nursery { Nursery }
@@ -47,6 +48,7 @@ view Page() {
         <DiaryPage dragon={dragon}/>
         <Wishes nest={dragon.nest} body={dragon.body()}/>
       } else {
+        <CaveMap map={game.egg.cave}/>
         <Nursery/>
         <Wishes nest={game.nest} body={Body.inside(game.egg)}/>
       }

@@ -1,6 +1,6 @@
 import test_tabs { css }
-import ../player { open_cave, open_page, open_with_progress, picture, play, text_of }
-import ../rules/cave { Place, Tile, places }
+import ../player { open_page, open_with_progress, picture, play, text_of }
+import ../rules/cave { Place }
 import ../rules/nests { Nest }
 
 with test_tabs
