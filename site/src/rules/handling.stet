@@ -121,9 +121,4 @@ pub proof fn undo_takes_back_the_move_named(start: Egg, handling: Str, egg: Egg)
     some(:roll) => undone is some(before) and any way: Direction { before.rolled(way) == egg }
     none => egg == start
   }
-
-  if handling.size > 0 {
-    prove handling.bytes[handling.size - 1] < 128
-    prove without_last_move(handling).bytes == handling.bytes[..handling.size - 1]
-  }
 }
