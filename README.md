@@ -69,7 +69,8 @@ Each of these is proved, up to where it says that the proof stops.
   only tested.
 - **Undo takes back what its button says.** An egg's moves without the last give an egg that's one
   night behind it if the last is called a night, and one roll behind if it's called a roll. Putting
-  that word on the button, and replaying those moves when it's pressed, are only tested.
+  that word on the button, replaying those moves when it's pressed, and that the day gets its roll
+  back are only tested.
 - **The picture of a rolling egg starts from the right orientation:** the one that the rolls still
   to be shown will turn into the real egg's. Queueing those rolls, and placing and painting the
   shell, are only tested.

@@ -1,6 +1,6 @@
 import test_tabs { css, wait }
 import ../art/shapes { at }
-import ../player { color_at, hex_at, open_cave, open_with_egg, picture, play, text_of }
+import ../player { color_at, hex_at, open_cave, open_page, open_with_egg, picture, play, text_of }
 
 with test_tabs
 
@@ -24,6 +24,19 @@ test "an egg that's left on one vent hatches with one enormous wing, and its dia
   wait(4s)
   expect hex_at(tab, at(640.0, 480.0)) == "9fcdf0"
   expect color_at(tab, at(320.0, 480.0)).b < 180
+}
+
+test "the diary of a dragon from an old link tells of its geyser" {
+  set_time_limit(120s)
+  tab = open_page(address: "/?dragon=SENE----------geysers")
+  expect tab.texts(css(".diary ul li"))[0]
+    == "My horns are full-grown. They formed at the egg's tip on days 1 to 3, and got 6 heat from a"
+      + " geyser on nights 1 and 3. The geyser slept on night 2."
+      + " The heat on nights 5, 7 and 9 came too late."
+  expect tab.texts(css(".diary ol li"))[..2] == [
+    "I slept with my horns over a geyser. My horns took 3 heat.",
+    "I slept with my horns on a sleeping geyser. Nothing grew.",
+  ]
 }
 
 test "a well-turned egg hatches a flyer that grants every wish" {
