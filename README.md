@@ -26,6 +26,8 @@ It's written in Stet, whose pages are experimental, and has been tried only in C
   for each press. A roll that you rolled back the same day is already gone, so Undo passes over it.
   Its button says which it will be: "Undo night" or "Undo roll".
 
+The number of the vent or blowing geyser under the egg is shown beside it.
+
 Each of the six nests has three wishes to grant. The browser keeps each nest's egg, and a roost of
 your dragons, in which the same handling counts once. A copied link shows a dragon to a friend.
 If another tab has changed an egg since you saw it, your move or Restart is dropped, with a notice.
@@ -35,6 +37,34 @@ geyser, lava tile and rock. It's there to be read at will, and no move has it re
 **The six nests are final,** because eggs, roosts and links hold only moves. A change to a nest's
 tiles, start, growth days or name in links would alter or drop the dragons that people have. New
 nests may be added.
+
+## What can still come true
+
+A wish is **within reach** if some allowed way of playing on, without taking back a night, hatches a
+dragon that grants it. The **best** is the most wishes that any one such dragon grants. Today's
+rolls can be rolled back, so no roll changes either.
+
+- **The outlook** gives the best until the egg hatches, as in "2 wishes can still come true." A
+  screen reader hears it only when it changes. A wish that's out of reach is dimmed, and names the
+  night that lost it. So does each wish that a hatchling missed, also from the roost or a link. Each
+  wish alone may be within reach when the best is under 3, and then none is dimmed.
+- **Ask the mother** (M) for today's route from where the egg lies, which may begin by going back
+  along today's trail. Of the routes after which a night's rest leaves the best as it is, she picks
+  the one where the organs take the most heat tonight, in all. Ties go to the fewest rolls, counting
+  those back, and then by the first roll that differs: north, east, south, west. The cave shows the
+  route, and marks its end with the organ that would be underneath.
+  - Asking sets down an egg that's held to the lava. It changes no egg, and costs no stars.
+  - Her advice is renewed at each roll, and each roll that's undone. It goes when the day or the
+    nest changes, or on Restart.
+  - She can't be asked on hatching day, or when the best is 0.
+- **Back to day 3,** or whichever it is, is offered while the best is under 3. That's the last day
+  on whose morning all three wishes could come true together. It asks first. The egg is then as it
+  was that morning, and Undo goes on from there. Like Restart, it's dropped with a notice if another
+  tab has changed the egg.
+
+Each answer comes within a second on a desktop computer, and play goes on meanwhile. An answer for
+an earlier egg is never shown as this one's. On a phone of 390 by 844, either way up, the cave,
+Rest, the outlook, both buttons and her words are in view together.
 
 ## The rules that it keeps
 
