@@ -183,6 +183,8 @@ fn Part.account(self) -> Text {
   text
 }
 
+pub fn egg_in_random_cave(seed: u32) -> Egg { random_start(seed).0 }
+
 test "an egg, its calendar and its diary agree with a plain model" (
   cave_seed: u32,
   play_seed: u32,

@@ -31,6 +31,17 @@ pub fn Days.has(self, day: Int) -> Bool { @first <= day <= @last }
 
 pub data ByOrgan<T> { horns: T, left_wing: T, right_wing: T, fire: T, scales: T, tail: T }
 
+pub fn by_organ<T>(value_for: fn(Organ) -> T) -> ByOrgan<T> {
+  ByOrgan {
+    horns: value_for(:horns),
+    left_wing: value_for(:left_wing),
+    right_wing: value_for(:right_wing),
+    fire: value_for(:fire),
+    scales: value_for(:scales),
+    tail: value_for(:tail),
+  }
+}
+
 pub fn ByOrgan.of<T: Copy>(self, organ: Organ) -> T {
   match organ {
     :horns => @horns
