@@ -22,7 +22,7 @@ h2 { font-family: var(--font-heading) }
 
 .page {
   --panel-width: 25rem;
-  max-width: max(58rem, calc((100dvh - 9.5rem) * 4 / 3 + var(--panel-width) + 3rem));
+  max-width: max(58rem, calc((100dvh - 14.5rem) * 4 / 3 + var(--panel-width) + 3rem));
   margin: 0 auto;
   padding: 0 1rem 0.5rem;
   background: none;
@@ -33,7 +33,14 @@ h2 { font-family: var(--font-heading) }
 .masthead h1 { margin-right: auto; font-size: 1.7rem; color: var(--gold) }
 .tools { display: flex; flex-wrap: wrap }
 
-main { display: grid; grid-template: auto 1fr / minmax(0, 1fr) var(--panel-width); gap: 0.6rem 1rem }
+main {
+  display: grid;
+  grid-template: "stage panel" "counsel panel" "wishes panel" 1fr / minmax(0, 1fr) var(--panel-width);
+  column-gap: 1rem;
+}
+
+main > :is(.stage, .counsel) { margin-bottom: 0.6rem }
+.stage { grid-area: stage }
 
 .stage canvas {
   display: block;
@@ -51,7 +58,7 @@ main { display: grid; grid-template: auto 1fr / minmax(0, 1fr) var(--panel-width
 .stage canvas.rolling { touch-action: none }
 
 .panel {
-  grid-row: span 2;
+  grid-area: panel;
   display: flex;
   flex-direction: column;
   gap: 0.75rem;
@@ -125,8 +132,17 @@ th .days > .today { background: var(--gold); color: var(--cave) }
 .legend b { color: var(--gold) }
 .advice { display: flex; align-items: center; gap: 0.5rem; margin-top: auto; color: var(--muted-foreground); font-size: 0.85rem }
 
+/* What the mother foresees. */
+
+.counsel { grid-area: counsel }
+.outlook { color: var(--gold); font-weight: 600 }
+/* Most answers come too soon for this to be worth a flicker. */
+.waiting { color: var(--muted-foreground); font-weight: 400; animation: linger 0.3s step-end }
+@keyframes linger { from { opacity: 0 } }
+
 /* The wishes. */
 
+.wishes { grid-area: wishes }
 .wishes h2 { margin-bottom: 0.3rem; color: var(--muted-foreground); font-size: 1rem; font-style: italic; font-weight: 400 }
 .wishes ul { display: flex; flex-wrap: wrap; gap: 0.4rem; margin: 0; padding: 0 }
 
@@ -134,6 +150,7 @@ th .days > .today { background: var(--gold); color: var(--cave) }
   flex: 1 1 13rem;
   display: grid;
   grid-template-columns: auto 1fr;
+  align-content: start;
   align-items: center;
   column-gap: 0.6rem;
   margin: 0;
@@ -145,6 +162,9 @@ th .days > .today { background: var(--gold); color: var(--cave) }
 }
 
 .wishes li.granted { border-color: #ffd16680 }
+.wishes li.lost { border-style: dashed; background: none }
+.wishes li.lost > :not(em) { opacity: 0.55 }
+.wishes em { grid-column: 2; color: #ffab9d; font-size: 0.8rem }
 .wishes .star { grid-row: span 2; font-size: 1.3rem }
 .star { display: inline-flex; color: #85718c }
 .star.earned { color: var(--gold) }
@@ -217,7 +237,8 @@ dialog.popup { width: min(50rem, 100vw - 1rem); max-width: none }
 @media (max-width: 54rem) {
   .page { padding: 0 0.5rem 1rem }
   .masthead h1 { font-size: 1.35rem }
-  main { grid-template-columns: minmax(0, 1fr) }
+  main { grid-template: "stage" "counsel" "panel" "wishes" / minmax(0, 1fr) }
+  .wishes { margin-top: 0.6rem }
   .panel { padding: 0.75rem }
   .diary { flex: none }
   .farewell { order: -1 }

@@ -1,6 +1,7 @@
 import widgets/dialog { ConfirmDialog }
 import widgets/toasts { ToastList }
 import widgets/tooltips { Tooltips }
+import ./foresight
 import ./game
 import ./keys
 import ./rules/body { Body }
@@ -8,6 +9,7 @@ import ./saved
 import ./sharing
 import ./sound
 import ./views/cave_map { CaveMap }
+import ./views/counsel { Counsel }
 import ./views/diary_page { DiaryPage }
 import ./views/masthead { Masthead }
 import ./views/nursery { Nursery }
@@ -46,11 +48,12 @@ view Page() {
       </div>
       if game.scene is :hatched(dragon) {
         <DiaryPage dragon={dragon}/>
-        <Wishes nest={dragon.nest} body={dragon.body()}/>
+        <Wishes nest={dragon.nest} body={dragon.body()} history={foresight.history}/>
       } else {
         <CaveMap map={game.egg.cave}/>
+        <Counsel/>
         <Nursery/>
-        <Wishes nest={game.nest} body={Body.inside(game.egg)}/>
+        <Wishes nest={game.nest} body={Body.inside(game.egg)} history={foresight.history}/>
       }
     </main>
     <ConfirmDialog/>

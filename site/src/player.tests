@@ -1,5 +1,5 @@
 // What the page tests share: a player who can open the page, move the egg and look at the canvas.
-import test_tabs { BrowserTab, TestColor, css, open_blank_tab }
+import test_tabs { BrowserTab, TestColor, css, open_blank_tab, wait }
 import ./art/shapes { Point, at }
 
 pub fn open_page(address: Str = "/") -> BrowserTab {
@@ -19,6 +19,16 @@ pub fn open_cave() -> BrowserTab {
 pub fn open_with_egg(moves: Str) -> BrowserTab {
   open_with_progress(`{"eggs": {"hollow": "` + moves + `"}}`)
 }
+
+// Opens the page in this nest, and waits for the mother to look ahead.
+pub fn open_nest(name: Str, moves: Str) -> BrowserTab {
+  tab = open_with_progress(`{"nest": "` + name + `", "eggs": {"` + name + `": "` + moves + `"}}`)
+  await_answer()
+  tab
+}
+
+// In a test, a worker's job takes 10 ms.
+pub fn await_answer() { wait(50ms) }
 
 pub fn open_with_progress(saved_json: Str) -> BrowserTab {
   tab = open_blank_tab()

@@ -31,6 +31,19 @@ pub fn write(egg: Egg) -> Text {
   text + spelled(egg.trail)
 }
 
+// The moves that had been made by each morning so far, from day 1 to today.
+pub fn mornings(handling: Str) -> List<Text> {
+  var found: List<Text> = [""]
+  for i, symbol in handling.bytes {
+    if symbol == '-' { found.push(handling.first_bytes(i + 1)) }
+  }
+
+  found
+}
+
+expect mornings("") == [""]
+expect mornings("E--NN-S") == ["", "E-", "E--", "E--NN-"]
+
 // What a text means: the egg after each of its moves in turn.
 spec fn played_from(start: Egg, handling: [u8]) -> Egg? {
   symbol = handling.last() else return start

@@ -34,3 +34,8 @@ table most_wishes(all_three: Bool, some_two: Bool, some_one: Bool) -> Int {
   _    | _    | true => 1
   _    | _    | _    => 0
 }
+
+// A history has an egg's outlook on each morning from the first, so night n comes before item n.
+pub fn night_that_lost(history: [Outlook], wish: Wish) -> Int? {
+  history.find_where(outlook => outlook.out_of_reach.has(wish))
+}

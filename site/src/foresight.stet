@@ -1,0 +1,49 @@
+// What the mother foresees for the egg or the dragon that's showing. A worker finds it, so that
+// play never waits. Each answer is filed under the morning that it's about, so that it can't be
+// taken for another egg's.
+import worker
+import ./game
+import ./rules/egg { Egg }
+import ./rules/handling
+import ./rules/nests { Nest }
+import ./rules/outlook { Outlook, outlooks }
+
+// No roll changes an outlook, so a morning's holds all day.
+data Morning { nest: Nest, moves: Text }
+
+fn Morning.egg(self) -> Egg {
+  handling.replay(@nest, @moves) else panic("these moves were allowed before")
+}
+
+fn mornings_of(nest: Nest, egg: Egg) -> List<Morning> {
+  handling.mornings(handling.write(egg)).map(moves => Morning { nest, moves })
+}
+
+live mornings = match game.scene {
+  :hatched(dragon) => mornings_of(dragon.nest, dragon.egg)
+  :cave | :candling => mornings_of(game.nest, game.egg)
+}
+
+var known = Map<Morning, Outlook>()
+
+// The outlook on each morning from the first, as far as it's known. A wish that's lost stays lost,
+// so what this tells is true today even while it stops short.
+pub live history = {
+  known_days = @mornings.find_where(morning => not @known.has(morning)) else @mornings.size
+  @mornings[..known_days].map(morning => @known[morning])
+}
+
+// None until today's answer has come.
+pub live best = @history.get(@mornings.size - 1)?.best
+
+task look_ahead {
+  restart on @mornings
+
+  missing = @mornings.filter(morning => not @known.has(morning))
+  nest = missing.first()?.nest else return
+  eggs = missing.map(morning => morning.egg())
+
+  // If the worker's script can't be loaded, a short stall is better than no answer.
+  found = await worker.run(() => outlooks(nest, eggs)) else outlooks(nest, eggs)
+  for i, morning in missing { @known[morning] = found[i] }
+}
