@@ -134,7 +134,9 @@ th .days > .today { background: var(--gold); color: var(--cave) }
 
 /* What the mother foresees. */
 
-.counsel { grid-area: counsel }
+.counsel { grid-area: counsel; display: flex; align-items: center; gap: 0.5rem; min-height: 2.75rem }
+.tidings { flex: 1; min-width: 0 }
+.offers { display: flex; gap: 0.4rem }
 .outlook { color: var(--gold); font-weight: 600 }
 /* Most answers come too soon for this to be worth a flicker. */
 .waiting { color: var(--muted-foreground); font-weight: 400; animation: linger 0.3s step-end }

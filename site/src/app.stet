@@ -21,10 +21,13 @@ claim before game.discard_egg(_) {
   dialog.confirm returned true or saved.add_to_roost returned _
 }
 
+// Going back loses days only once the player has agreed.
+claim before game.discard_days_from(_, _) { dialog.confirm returned true }
+
 // Only an egg that's hatched here joins the roost, and so earns stars.
 claim never uses saved.add_to_roost except [game.hatch]
 
-// Only these save an egg, so no other control can empty a nest by going round `discard_egg`.
+// Only these save an egg, so no other control can lose its days by going round the claims above.
 claim never uses saved.keep_egg except [
   game.roll,
   game.roll_to,
@@ -32,6 +35,7 @@ claim never uses saved.keep_egg except [
   game.undo,
   game.visit,
   game.discard_egg,
+  game.discard_days_from,
 ]
 
 // Eggs and dragons are saved only by the two functions whose claims say what they leave alone.

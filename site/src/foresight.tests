@@ -140,3 +140,71 @@ test "the outlook stays until the egg hatches, and the hatchling keeps its lost 
   expect (text_of(tab, ".outlook"), dimmed(tab)) == ("", lost)
   expect text_of(tab, ".wishes .granted b") == "a full-grown fire gland"
 }
+
+fn way_back(tab: BrowserTab) -> List<Text> {
+  tab.texts(css(".counsel button")).filter(label => label.starts_with("Back"))
+}
+
+test "the way back is to the last morning with all three wishes, and only once they're not" {
+  set_time_limit(120s)
+  (nest, moves, labels) = each(
+    ("hollow", "", ""),
+    ("hollow", "E--NWW", ""),
+    ("hollow", "E--ESE--WNES--WNW-EES--N-", ""),
+    ("hollow", "E---", "Back to day 3"),
+    ("hollow", "E----------", "Back to day 3"),
+    ("caldera", "-", "Back to day 1"),
+    ("geysers", "SENE-------", "Back to day 2"),
+  )
+
+  expect way_back(open_nest(nest, moves)).join(" | ") == labels
+}
+
+fn expect_third_morning(tab: BrowserTab) {
+  await_answer()
+  expect (tab.stored(:local, "dragon-egg") else "").contains(`"hollow":"E--"`)
+  expect text_of(tab, ".panel > header > *") == "Day 3 of 10 | 4 rolls left"
+  expect tab.texts(css(".total"))[0] == "6 full-grown"
+  expect text_of(tab, ".outlook") == "3 wishes can still come true." and dimmed(tab) == ""
+  expect tab.is_enabled("Undo night") and way_back(tab) == []
+}
+
+test "going back asks first, and leaves the egg as it was that morning" {
+  set_time_limit(120s)
+  tab = open_nest("hollow", "E------N")
+  before = (tab.screen(), tab.stored(:local, "dragon-egg"))
+  tab.click("Back to day 3")
+  expect tab.is_visible("Go back to day 3?")
+  tab.click("Cancel")
+  expect (tab.screen(), tab.stored(:local, "dragon-egg")) == before
+
+  tab.click("Back to day 3")
+  tab.click("Go back")
+  expect_third_morning(tab)
+  tab.reload()
+  expect_third_morning(tab)
+  tab.click("Undo night")
+  expect tab.is_visible("Day 2 of 10")
+}
+
+test "going back drops that day's rolls too, and leaves other eggs and the roost alone" {
+  set_time_limit(120s)
+  others = `"ledge":"SE-"},"roost":["` + igder + `"]`
+  tab = open_with_progress(`{"eggs":{"hollow":"E--N-S-",` + others + "}")
+  await_answer()
+  tab.click("Back to day 4")
+  tab.click("Go back")
+  expect tab.stored(:local, "dragon-egg")
+    == `{"nest":"hollow","eggs":{"hollow":"E--N-",` + others + "}"
+}
+
+test "a yes to going back isn't taken for an egg that another tab has changed since" {
+  set_time_limit(120s)
+  first = open_nest("hollow", "E------")
+  first.click("Back to day 3")
+  second = open_page()
+  play(second, "N-")
+  first.click("Go back")
+  expect first.screen().contains("had changed in another tab")
+  expect first.is_visible("Day 8 of 10") and second.is_visible("Day 8 of 10")
+}

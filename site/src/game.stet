@@ -111,6 +111,24 @@ pub action start_over() {
 // app.stet claims when this may be called.
 pub fn discard_egg(seen: Egg) { go_back_to("", seen) }
 
+pub action go_back(day: Int) {
+  skip if running
+
+  seen = copy @egg
+  if await dialog.confirm(
+    "Go back to day {day}?",
+    detail: "This egg's rolls and nights from that morning on will be lost.",
+    accept: "Go back",
+  ) {
+    discard_days_from(day, seen)
+  }
+}
+
+// app.stet claims when this may be called, too.
+pub fn discard_days_from(day: Int, seen: Egg) {
+  go_back_to(handling.mornings(handling.write(seen))[day - 1], seen)
+}
+
 pub fn undo() {
   go_back_to(handling.without_last_move(handling.write(@egg)), @egg)
 }

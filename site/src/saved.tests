@@ -1,5 +1,7 @@
 import test_tabs { BrowserTab, css, role }
-import ./player { open_cave, open_page, open_with_egg, open_with_progress, picture, play, text_of }
+import ./player {
+  await_answer, open_cave, open_page, open_with_egg, open_with_progress, picture, play, text_of,
+}
 
 with test_tabs
 
@@ -72,6 +74,7 @@ test "a yes to Restart isn't taken for an egg that was raised since, in another 
 // The tab shows an egg with one handling, and hasn't heard that another has been saved since.
 fn open_stale_tab(shown: Str, saved_since: Str) -> BrowserTab {
   tab = open_with_egg(shown)
+  await_answer()
   tab.store(:local, "dragon-egg", `{"eggs": {"hollow": "` + saved_since + `"}}`, is_heard: false)
   tab
 }
@@ -91,6 +94,7 @@ test "whatever is done in a tab that missed a save, it keeps the newer egg and g
     ("E-", "Rest for the night"),
     ("E-", "Undo night"),
     ("E-", "Restart, Start again"),
+    ("E---", "Back to day 3, Go back"),
     ("E-", "Nest 1: Warm Hollow, Warm Hollow"),
     ("E----------", "Hatch the egg, Back to my egg"),
   )

@@ -39,3 +39,9 @@ table most_wishes(all_three: Bool, some_two: Bool, some_one: Bool) -> Int {
 pub fn night_that_lost(history: [Outlook], wish: Wish) -> Int? {
   history.find_where(outlook => outlook.out_of_reach.has(wish))
 }
+
+// The last day on whose morning all three wishes could come true together, if they can't now.
+pub fn day_to_go_back_to(history: [Outlook]) -> Int? {
+  night = try history.find_where(outlook => outlook.best < 3)
+  if night == 0 { none } else { night }
+}

@@ -33,3 +33,12 @@ test "the outlook is what trying every move finds" (nest: Nest, good_nights: u8,
       == nest.wishes().filter(wish => not bodies.any(body => wish.is_granted(body)))
   }
 }
+
+test "going back is offered from the first morning that's short of three wishes" {
+  (perfect, short) = (Outlook { best: 3, out_of_reach: [] }, Outlook { best: 2, out_of_reach: [] })
+  expect day_to_go_back_to([]) is none and day_to_go_back_to([perfect, perfect]) is none
+  expect day_to_go_back_to([perfect, perfect, short, short]) == 2
+
+  // A nest whose wishes never went together would have no such day.
+  expect day_to_go_back_to([short]) is none
+}

@@ -1,5 +1,8 @@
 // What the mother has to say about an egg that hasn't hatched.
+import icons { Icon }
 import ../foresight
+import ../game
+import ../rules/outlook { day_to_go_back_to }
 
 fn outlook_line(best: Int) -> Text {
   if best == 0 { return "No wish can come true now." }
@@ -8,7 +11,16 @@ fn outlook_line(best: Int) -> Text {
 
 pub view Counsel() {
   <section class="counsel" aria-label="The mother">
-    <OutlookLine/>
+    <div class="tidings">
+      <OutlookLine/>
+    </div>
+    <div class="offers">
+      if day_to_go_back_to(foresight.history) is some(day) {
+        <button data-tip="When all three wishes could still come true" on.click={game.go_back(day)}>
+          <Icon name={icons.history}/>"Back to day {day}"
+        </button>
+      }
+    </div>
   </section>
 }
 
