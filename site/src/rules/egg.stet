@@ -197,18 +197,33 @@ pub fn Egg.rested(self) -> Egg? {
   egg
 }
 
-// Returns the fewest rolls that bring the egg to a place today. They may begin by going back.
-pub fn Egg.route_to(self, goal: Place) -> List<Direction>? {
-  var queue = Deque<(Egg, List<Direction>)>(), seen = Set<List<Direction>>()
-  queue.push_back((self, []))
-  while queue.pop_front() is some((egg, route)) {
-    if egg.place == goal { return route }
-    seen.add(egg.trail)
-    for direction in Direction.all {
-      next = egg.rolled(direction) else continue
-      if not seen.has(next.trail) { queue.push_back((next, route + [direction])) }
-    }
+// Some rolls, and the egg as they leave it.
+pub data Route { rolls: List<Direction>, end: Egg }
+
+// The shortest route to each way that the egg can lie today. It may begin by going back. Shorter
+// ones come first, and then they go by the first roll that differs: north, east, south, west.
+pub fn Egg.routes(self) -> List<Route> {
+  var found: List<Route> = [Route { rolls: [], end: self }], next = 0
+  while found.get(next) is some(route) {
+    found.extend(route.onward())
+    next += 1
   }
 
-  none
+  found
+}
+
+// The routes that are one roll longer, and don't double back.
+fn Route.onward(self) -> List<Route> {
+  var longer = List<Route>()
+  for way in Direction.all {
+    if @rolls.last() == way.opposite() { continue }
+    longer.push(Route { rolls: @rolls + [way], end: @end.rolled(way) else continue })
+  }
+
+  longer
+}
+
+// Returns the fewest rolls that bring the egg to a place today.
+pub fn Egg.route_to(self, goal: Place) -> List<Direction>? {
+  @routes().first_where(route => route.end.place == goal)?.rolls
 }
