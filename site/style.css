@@ -138,6 +138,7 @@ th .days > .today { background: var(--gold); color: var(--cave) }
 .tidings { flex: 1; min-width: 0 }
 .offers { display: flex; gap: 0.4rem }
 .outlook { color: var(--gold); font-weight: 600 }
+.words { font-style: italic }
 /* Most answers come too soon for this to be worth a flicker. */
 .waiting { color: var(--muted-foreground); font-weight: 400; animation: linger 0.3s step-end }
 @keyframes linger { from { opacity: 0 } }

@@ -184,7 +184,7 @@ test "Z that's held down takes back just one move" {
 test "no key does more for being held down" {
   set_time_limit(120s)
   tab = open_with_egg("E--N-")
-  shortcuts = ["up", "down", "left", "right", "r", "z", "h"]
+  shortcuts = ["up", "down", "left", "right", "r", "z", "h", "m"]
   for key in shortcuts {
     tab.key_down(key)
     after_one_press = tab.screen()

@@ -3,7 +3,8 @@
 // taken for another egg's.
 import worker
 import ./game
-import ./rules/egg { Egg }
+import ./rules/egg { Egg, Route }
+import ./rules/guidance
 import ./rules/handling
 import ./rules/nests { Nest }
 import ./rules/outlook { Outlook, outlooks }
@@ -46,4 +47,35 @@ task look_ahead {
   // If the worker's script can't be loaded, a short stall is better than no answer.
   found = await worker.run(() => outlooks(nest, eggs)) else outlooks(nest, eggs)
   for i, morning in missing { @known[morning] = found[i] }
+}
+
+// A press needn't wait for today's outlook. If that turns out to be hopeless, she says nothing.
+pub live can_ask = not game.egg.is_ready() and @history.last()?.best != 0
+
+pub fn ask() {
+  if @can_ask { game.ask_mother() }
+}
+
+pub live is_advising = game.has_asked and @can_ask
+
+live asked_about: Morning? = if game.has_asked { mornings_of(game.nest, game.egg).last() } else { none }
+
+var havens: (Morning, List<Egg>)? = none
+
+task find_havens {
+  restart on @asked_about
+
+  morning = @asked_about else return
+  (nest, egg) = (morning.nest, morning.egg())
+  found = await worker.run(() => guidance.havens(nest, egg)) else guidance.havens(nest, egg)
+  @havens = (morning, found)
+}
+
+// Her route from where the egg lies now, if she's been asked and has found it.
+pub live advice = route_from_here()
+
+fn route_from_here() -> Route? {
+  (morning, found) = try @havens
+  if morning != @asked_about or (try @best) == 0 { return none }
+  guidance.route_to_nearest(game.egg, found)
 }

@@ -110,7 +110,7 @@ fn expect_igders_page(tab: BrowserTab) {
     == "a dragon that flies | Out of reach since night 4"
       + " | an enormous fire gland | Out of reach since night 8"
   expect text_of(tab, ".wishes .granted b") == "enormous horns"
-  expect tab.count(css(".counsel, .outlook")) == 0
+  expect tab.count(css(".counsel, .outlook")) == 0 and not tab.is_visible("Ask the mother")
 }
 
 test "a link's dragon tells when it missed each wish, and nothing is saved" {

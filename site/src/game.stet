@@ -22,6 +22,10 @@ pub var scene = first_scene(@egg)
 // Why the latest move was refused, if it was.
 pub var refusal: Refusal? = none
 
+// The nest and the day that the mother was asked about, for as long as her advice stands.
+var question: (Nest, Int)? = none
+
+pub live has_asked = @question is not none
 pub live is_untouched = handling.write(@egg).is_empty()
 
 // A new egg is held to the lava first, to see what it needs.
@@ -37,6 +41,15 @@ fn show(next: Scene) {
 
 pub fn toggle_candling() {
   show(if @scene == :cave { :candling } else { :cave })
+}
+
+pub fn ask_mother() {
+  if @scene == :candling { show(:cave) }
+  @question = (@nest, @egg.day())
+}
+
+fn drop_old_question() {
+  if @question != (@nest, @egg.day()) { @question = none }
 }
 
 pub fn roll(direction: Direction) { roll_along([direction]) }
@@ -109,7 +122,10 @@ pub action start_over() {
 }
 
 // app.stet claims when this may be called.
-pub fn discard_egg(seen: Egg) { go_back_to("", seen) }
+pub fn discard_egg(seen: Egg) {
+  @question = none
+  go_back_to("", seen)
+}
 
 pub action go_back(day: Int) {
   skip if running
@@ -141,7 +157,7 @@ fn go_back_to(moves: Str, seen: Egg) {
 
 fn finish_move(seen: Egg) {
   @refusal = none
-  if saved.keep_egg(@nest, seen, @egg) { return }
+  if saved.keep_egg(@nest, seen, @egg) { return drop_old_question() }
   catch_up()
   toasts.show("The egg in this nest had changed in another tab, so it's been left as it was there.")
 }
@@ -156,5 +172,6 @@ task follow_other_tabs {
 fn catch_up() {
   @egg = saved.egg_in(@nest)
   @refusal = none
+  drop_old_question()
   motion.settle()
 }

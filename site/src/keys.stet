@@ -1,9 +1,10 @@
 // The keyboard's shortcuts.
 import widgets/shortcuts { Command }
+import ./foresight
 import ./game
 import ./rules/pose { Direction }
 
-pub type Action = roll(Direction) | rest | hold | undo
+pub type Action = roll(Direction) | rest | hold | undo | ask
 
 pub live commands: List<Command<Action>> = [
   Command { id: Action.roll(:north), label: "Roll north", keys: "up" },
@@ -13,6 +14,7 @@ pub live commands: List<Command<Action>> = [
   Command { id: Action.rest, label: "Rest for the night", keys: "r" },
   Command { id: Action.hold, label: "Hold to the lava, or set down", keys: "h" },
   Command { id: Action.undo, label: "Undo", keys: "z" },
+  Command { id: Action.ask, label: "Ask the mother", keys: "m" },
 ]
 
 var listener = shortcuts.Listener()
@@ -28,5 +30,6 @@ pub fn press(event: KeyEvent) {
     :rest => game.rest()
     :hold => game.toggle_candling()
     :undo => game.undo()
+    :ask => foresight.ask()
   }
 }

@@ -2,6 +2,7 @@
 import icons { Icon }
 import ../foresight
 import ../game
+import ../rules/guidance
 import ../rules/outlook { day_to_go_back_to }
 
 fn outlook_line(best: Int) -> Text {
@@ -13,8 +14,23 @@ pub view Counsel() {
   <section class="counsel" aria-label="The mother">
     <div class="tidings">
       <OutlookLine/>
+      <p class="words" role="status">
+        if foresight.advice is some(route) {
+          {guidance.in_words(route)}
+        } else if foresight.is_advising {
+          <span class="waiting" aria-hidden="true">"She's thinking…"</span>
+        }
+      </p>
     </div>
     <div class="offers">
+      <button
+        disabled={not foresight.can_ask}
+        data-tip="Hear today's route"
+        data-tip-keys="M"
+        on.click={foresight.ask()}
+      >
+        <Icon name={icons.message_circle}/>"Ask the mother"
+      </button>
       if day_to_go_back_to(foresight.history) is some(day) {
         <button data-tip="When all three wishes could still come true" on.click={game.go_back(day)}>
           <Icon name={icons.history}/>"Back to day {day}"

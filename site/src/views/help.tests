@@ -214,7 +214,7 @@ test "the help says what the rules do, and nothing else" {
   ]
   expect tab.texts(css(".help dt, .help dd")).join(" | ")
     == "Roll north | ↑ | Roll south | ↓ | Roll west | ← | Roll east | → | Rest for the night | R"
-      + " | Hold to the lava, or set down | H | Undo | Z"
+      + " | Hold to the lava, or set down | H | Undo | Z | Ask the mother | M"
 }
 
 // rules/advice.tests tries the advice itself.
