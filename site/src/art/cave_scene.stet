@@ -2,14 +2,14 @@
 import browser
 import math { pi }
 import ../rules/cave { Place }
-import ../rules/egg { Egg }
+import ../rules/egg { Egg, Route }
 import ../rules/organs { Organ }
 import ../rules/pose { Direction, after }
 import ./emblems
 import ./mother
 import ./nightfall
-import ./paint { Pen, curve, dot, line, oval, placed }
-import ./shapes { Point, at, cream, darkness }
+import ./paint { Pen, curve, dot, line, oval, placed, shape, stroke }
+import ./shapes { Point, at, cream, darkness, rgb }
 import ./shell { Tumble }
 import ./terrain { center_of }
 
@@ -17,7 +17,7 @@ import ./terrain { center_of }
 pub data Lag { rolls: List<Direction> = [], share: F64 = 0.0 }
 
 // `night` is how far the latest night has got, and is 1 once it's over.
-pub fn draw(pen: Pen, egg: Egg, lag: Lag, preview: [Direction], night: F64, time: F64) {
+pub fn draw(pen: Pen, egg: Egg, lag: Lag, preview: [Direction], advice: Route?, night: F64, time: F64) {
   (center, tumble) = where_shown(egg, lag)
   is_settled = lag.rolls.is_empty()
 
@@ -43,6 +43,7 @@ pub fn draw(pen: Pen, egg: Egg, lag: Lag, preview: [Direction], night: F64, time
 
   placed(pen, center - at(0.0, lift), angle: wobble, () => shell.draw(pen, tumble, warmth))
 
+  if advice is some(route) { draw_advice(pen, egg.place, route) }
   if is_settled { draw_next_rolls(pen, egg) }
   if not preview.is_empty() { draw_landing(pen, egg, preview, 23.0) }
   if night < 1.0 { nightfall.draw(pen, egg, night) }
@@ -109,4 +110,27 @@ fn draw_landing(pen: Pen, egg: Egg, route: [Direction], radius: F64) {
   for direction in route { landed = landed.rolled(direction) else return }
   corner = center_of(landed.place) + at(-38.0, -32.0)
   emblems.draw_badge(pen, Organ.on(landed.pose.down()), corner, radius)
+}
+
+const mothers_ink = rgb(0x8ff7ec)
+
+// The arrows lie between the tiles, clear of the vents' numbers. Each keeps to its right, since a
+// route may cross a gap both ways. Her badge has its own corner, so that it hides no other.
+fn draw_advice(pen: Pen, start: Place, route: Route) {
+  end = center_of(route.end.place)
+  pen.begin_path()
+  pen.round_rect(end.x - 58.0, end.y - 52.0, 116.0, 100.0, [16.0])
+  stroke(pen, mothers_ink, 5.0)
+
+  points = points_along(start, route.rolls)
+  for i in 1..points.size {
+    (from, to) = (points[i - 1], points[i])
+    placed(pen, from.toward(to, 0.5), angle: (to - from).angle(), () => {
+      shape(pen, "M-26 5H4V-5L26 11L4 27V17H-26Z", mothers_ink, darkness)
+    })
+  }
+
+  corner = end + at(40.0, -36.0)
+  dot(pen, corner, 26.0, mothers_ink)
+  emblems.draw_badge(pen, Organ.on(route.end.pose.down()), corner, 21.0)
 }

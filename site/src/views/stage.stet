@@ -4,22 +4,29 @@ import ../art/candling
 import ../art/cave_scene
 import ../art/hatching
 import ../art/paint { Pen }
+import ../foresight
 import ../game
 import ../motion
 import ../pointer
 import ../rules/diary
-import ../rules/egg { Egg }
+import ../rules/egg { Egg, Route }
 import ../rules/organs { Organ }
 
 live description = match game.scene {
-  :cave => describe_cave(game.egg)
+  :cave => describe_cave(game.egg, foresight.advice)
   :candling => describe_candling(game.egg)
   :hatched(dragon) => "{diary.name(dragon.egg)}, a dragon that {dragon.body().gait().verb}."
 }
 
-fn describe_cave(egg: Egg) -> Text {
+fn describe_cave(egg: Egg, advice: Route?) -> Text {
+  cave = "The cave. The egg is in {how_it_lies(egg)}."
+  route = advice else return cave
+  "{cave} The mother's route ends in {how_it_lies(route.end)}."
+}
+
+fn how_it_lies(egg: Egg) -> Text {
   place = "column {egg.place.column + 1}, row {egg.place.row + 1}"
-  "The cave. The egg is in {place}, with its {Organ.on(egg.pose.down()).noun} underneath."
+  "{place}, with its {Organ.on(egg.pose.down()).noun} underneath"
 }
 
 fn describe_candling(egg: Egg) -> Text {
@@ -36,7 +43,9 @@ fn draw(pen: Pen) {
   is_calm = Window.matches_media("(prefers-reduced-motion: reduce)")
   time = if is_calm { calm_moment } else { motion.seconds }
   match game.scene {
-    :cave => cave_scene.draw(pen, game.egg, motion.lag, pointer.preview, motion.night, time)
+    :cave => cave_scene.draw(
+      pen, game.egg, motion.lag, pointer.preview, foresight.advice, motion.night, time,
+    )
     :candling => candling.draw(pen, game.egg, time)
     :hatched(dragon) => hatching.draw(pen, dragon.body(), time, motion.breath)
   }

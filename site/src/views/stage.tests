@@ -1,8 +1,10 @@
 import test_tabs { BrowserTab, css, wait }
 import ../art/shapes { at }
 import ../player {
-  color_at, open_cave, open_page, open_with_progress, picture, play, text_of, tile,
+  color_at, hex_at, open_cave, open_nest, open_page, open_with_progress, picture, play, text_of,
+  tile,
 }
+import ../rules/pose { Direction }
 
 with test_tabs
 
@@ -115,4 +117,43 @@ test "an egg that's rolled in the dark glows just if its new geyser is blowing" 
   play(tab, "-WS")
   wait(750ms)
   expect (color_at(tab, tile(5, 4) + at(0.0, 18.0)).r > 64) == glows
+}
+
+const mothers_ink = "8ff7ec"
+
+// Each of her arrows that shows, as the tile that it leaves and the way that it points.
+fn arrows(tab: BrowserTab, tiles: [(Int, Int)]) -> List<Text> {
+  var found = List<Text>()
+  for (column, row) in tiles {
+    for way in Direction.all {
+      ahead = at(F64(way.columns), F64(way.rows))
+      middle = tile(column, row).toward(tile(column + way.columns, row + way.rows), 0.5)
+      shaft = middle - ahead * 18.0 + at(-ahead.y, ahead.x) * 11.0
+      if hex_at(tab, shaft) == mothers_ink { found.push("{column},{row} {way.name}") }
+    }
+  }
+
+  found
+}
+
+test "the cave shows her route, and marks its end with the organ that would be underneath" {
+  set_time_limit(120s)
+  tab = open_nest("geysers", "NW")
+  tiles = [(3, 2), (4, 2), (4, 3), (4, 4), (5, 4), (5, 5), (5, 3)]
+  (rim, badge) = (tile(6, 5) + at(40.0, -60.5), tile(6, 5) + at(40.0, -19.0))
+  tab.press("m")
+  wait(500ms)
+  expect arrows(tab, tiles)
+    == ["3,2 east", "4,2 south", "4,3 south", "4,4 east", "5,4 south", "5,5 east"]
+  expect (hex_at(tab, rim), hex_at(tab, badge)) == (mothers_ink, "f4cd55")
+  expect picture(tab).ends_with("route ends in column 6, row 5, with its horns underneath.")
+
+  play(tab, "ESS")
+  wait(1500ms)
+  expect arrows(tab, tiles) == ["4,4 east", "5,4 south", "5,5 east"]
+
+  play(tab, "-")
+  wait(2s)
+  expect arrows(tab, tiles) == [] and hex_at(tab, rim) != mothers_ink
+  expect not picture(tab).contains("route")
 }
