@@ -58,7 +58,11 @@ pub fn ask() {
 
 pub live is_advising = game.has_asked and @can_ask
 
-live asked_about: Morning? = if game.has_asked { mornings_of(game.nest, game.egg).last() } else { none }
+live asked_about: Morning? = if game.has_asked {
+  mornings_of(game.nest, game.egg).last()
+} else {
+  none
+}
 
 var havens: (Morning, List<Egg>)? = none
 

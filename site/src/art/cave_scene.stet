@@ -17,7 +17,15 @@ import ./terrain { center_of }
 pub data Lag { rolls: List<Direction> = [], share: F64 = 0.0 }
 
 // `night` is how far the latest night has got, and is 1 once it's over.
-pub fn draw(pen: Pen, egg: Egg, lag: Lag, preview: [Direction], advice: Route?, night: F64, time: F64) {
+pub fn draw(
+  pen: Pen,
+  egg: Egg,
+  lag: Lag,
+  preview: [Direction],
+  advice: Route?,
+  night: F64,
+  time: F64,
+) {
   (center, tumble) = where_shown(egg, lag)
   is_settled = lag.rolls.is_empty()
 
@@ -32,7 +40,8 @@ pub fn draw(pen: Pen, egg: Egg, lag: Lag, preview: [Direction], advice: Route?, 
 
   if is_settled { draw_heat_from_lava(pen, egg, time) }
 
-  warmth = if is_settled { F64(egg.cave.at(egg.place).heat(night_shown)) / 3.0 } else { 0.0 }
+  heat_below = if is_settled { egg.cave.at(egg.place).heat(night_shown) } else { 0 }
+  warmth = F64(heat_below) / 3.0
   oval(pen, center + at(2.0, 20.0), 38.0, 22.0, darkness.faded(0.5 - 0.5 * warmth))
   lift = 16.0 + 10.0 * (tumble.share * pi).sin()
   wobble = if egg.is_ready() {
@@ -44,6 +53,7 @@ pub fn draw(pen: Pen, egg: Egg, lag: Lag, preview: [Direction], advice: Route?, 
   placed(pen, center - at(0.0, lift), angle: wobble, () => shell.draw(pen, tumble, warmth))
 
   if advice is some(route) { draw_advice(pen, egg.place, route) }
+  if heat_below > 0 { terrain.draw_heat_tag(pen, egg.place, heat_below) }
   if is_settled { draw_next_rolls(pen, egg) }
   if not preview.is_empty() { draw_landing(pen, egg, preview, 23.0) }
   if night < 1.0 { nightfall.draw(pen, egg, night) }

@@ -11,6 +11,7 @@ import ./shapes { Point, at, darkness, ember, flame, noise, polar, rgb }
 
 const corner = at(46.0, 122.0)
 const tile = at(124.0, 112.0)
+const number_ink = rgb(0x6b1a08)
 
 pub fn center_of(place: Place) -> Point {
   corner + at((F64(place.column) + 0.5) * tile.x, (F64(place.row) + 0.5) * tile.y)
@@ -109,7 +110,15 @@ fn draw_vent(pen: Pen, place: Place, heat: Int, time: F64) {
   flicker = 0.36 + 0.05 * (time * 3.0 + F64(seed)).sin()
   glow(pen, center, 50.0 + 30.0 * power, ember.faded(flicker))
   sparks(pen, center, at(radius * 1.5, 40.0 + 20.0 * power), 2 * heat, time)
-  write(pen, "{heat}", center + at(0.0, 2.0), 20.0 + 3.0 * power, rgb(0x6b1a08))
+  write(pen, "{heat}", center + at(0.0, 2.0), 20.0 + 3.0 * power, number_ink)
+}
+
+// A vent's number again, in the corner of its tile, for when the egg covers the middle.
+pub fn draw_heat_tag(pen: Pen, place: Place, heat: Int) {
+  center = center_of(place) + at(44.0, 33.0)
+  dot(pen, center, 19.0, rgb(0xfff2c0))
+  stroke(pen, ember, 3.0)
+  write(pen, "{heat}", center + at(0.0, 2.0), 29.0, number_ink)
 }
 
 fn draw_geyser(pen: Pen, place: Place, heat: Int, time: F64) {

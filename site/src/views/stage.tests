@@ -1,5 +1,5 @@
 import test_tabs { BrowserTab, css, wait }
-import ../art/shapes { at }
+import ../art/shapes { Point, at }
 import ../player {
   color_at, hex_at, open_cave, open_nest, open_page, open_with_progress, picture, play, text_of,
   tile,
@@ -156,4 +156,55 @@ test "the cave shows her route, and marks its end with the organ that would be u
   wait(2s)
   expect arrows(tab, tiles) == [] and hex_at(tab, rim) != mothers_ink
   expect not picture(tab).contains("route")
+}
+
+fn has_tag(tab: BrowserTab, column: Int, row: Int) -> Bool {
+  color = color_at(tab, tile(column, row) + at(58.0, 33.0))
+  color.r > 150 and color.g > 130
+}
+
+// Where the ink is, in a number that's written at this size.
+fn ink_around(tab: BrowserTab, middle: Point, size: F64) -> List<Bool> {
+  List.filled_by(63, i => {
+    offset = at(F64(i % 7 - 3), F64(i / 7 - 4)) * (size / 11.0)
+    color_at(tab, middle + offset).r < 180
+  })
+}
+
+test "the number of the vent under the egg stays in sight, even under her mark" {
+  set_time_limit(120s)
+  tab = open_cave()
+
+  // Text is snapped to whole pixels, so small ones are needed to compare it.
+  tab.resize(1280, 800, pixel_ratio: 2.0)
+  tab.press("m")
+  wait(500ms)
+  expect not has_tag(tab, 3, 3)
+
+  // The tag is read by finding the bare vent whose number is most like it.
+  figures = [(tile(4, 5), 23.0), (tile(6, 2), 26.0), (tile(2, 2), 29.0)].map(
+    ((middle, size)) => ink_around(tab, middle, size)
+  )
+  for (moves, row, number) in [("E", 3, 3), ("NN", 1, 2), ("SSSS", 5, 1)] {
+    play(tab, moves)
+    wait(2s)
+    ink = ink_around(tab, tile(4, row) + at(44.0, 33.0), 29.0)
+    misses = figures.map(figure => List.filled_by(63, i => figure[i] != ink[i]).count(miss => miss))
+    expect has_tag(tab, 4, row) and misses[number - 1] == misses.min()
+    expect misses.count(count => count == misses.min()) == 1
+  }
+}
+
+test "a geyser under the egg has its number just while it's drawn blowing" {
+  set_time_limit(120s)
+  tab = open_nest("geysers", "SENE----")
+  wait(500ms)
+  expect has_tag(tab, 6, 3)
+  for blows_next in [false, true] {
+    play(tab, "-")
+    wait(250ms)
+    expect has_tag(tab, 6, 3) != blows_next
+    wait(2s)
+    expect has_tag(tab, 6, 3) == blows_next
+  }
 }
