@@ -134,11 +134,25 @@ th .days > .today { background: var(--gold); color: var(--cave) }
 
 /* What the mother foresees. */
 
-.counsel { grid-area: counsel; display: flex; align-items: center; gap: 0.5rem; min-height: 2.75rem }
-.tidings { flex: 1; min-width: 0 }
-.offers { display: flex; gap: 0.4rem }
+/* There's always room for her longest route and both buttons, so that no control moves. */
+.counsel { grid-area: counsel; container-type: inline-size; display: flex; align-items: center; gap: 0.5rem }
+.tidings { flex: 1; min-width: 0; font-size: 0.9rem; line-height: 1.125rem }
 .outlook { color: var(--gold); font-weight: 600 }
-.words { font-style: italic }
+.words { min-height: 2lh; font-style: italic }
+.offers { display: flex; flex-direction: row-reverse; gap: 0.3rem }
+.offers button { height: 2.25rem; touch-action: manipulation }
+
+@container (max-width: 34rem) {
+  .words { min-height: 3lh }
+  .offers { display: grid; grid-template-rows: 1fr 1fr }
+}
+
+@container (max-width: 22rem) {
+  .tidings { padding-left: 0.3rem }
+  .offers button { padding-inline: 0.4rem; font-size: 0.8rem }
+  .offers svg { display: none }
+}
+
 /* Most answers come too soon for this to be worth a flicker. */
 .waiting { color: var(--muted-foreground); font-weight: 400; animation: linger 0.3s step-end }
 @keyframes linger { from { opacity: 0 } }
@@ -150,7 +164,7 @@ th .days > .today { background: var(--gold); color: var(--cave) }
 .wishes ul { display: flex; flex-wrap: wrap; gap: 0.4rem; margin: 0; padding: 0 }
 
 .wishes li {
-  flex: 1 1 13rem;
+  flex: 1 1 11rem;
   display: grid;
   grid-template-columns: auto 1fr;
   align-content: start;
@@ -237,11 +251,16 @@ dialog.popup { width: min(50rem, 100vw - 1rem); max-width: none }
   .calendar :is(th, td) { padding-block: 0.25rem }
 }
 
+@media (max-height: 45rem) and (min-width: 54rem) {
+  .wishes li { column-gap: 0.4rem; padding: 0.3rem 0.5rem; font-size: 0.8rem }
+}
+
 @media (max-width: 54rem) {
   .page { padding: 0 0.5rem 1rem }
   .masthead h1 { font-size: 1.35rem }
   main { grid-template: "stage" "counsel" "panel" "wishes" / minmax(0, 1fr) }
   .wishes { margin-top: 0.6rem }
+  .wishes li { flex-basis: 13rem }
   .panel { padding: 0.75rem }
   .diary { flex: none }
   .farewell { order: -1 }
@@ -250,6 +269,28 @@ dialog.popup { width: min(50rem, 100vw - 1rem); max-width: none }
   .calendar .emblem { width: 1.15rem }
   .days { width: 39vw }
   .total { min-width: 4.4rem }
+}
+
+/* On a phone that's turned sideways, the mother and the controls are beside the cave. */
+@media (min-width: 40rem) and (max-height: 30rem) {
+  .page { max-width: none; padding-inline: 0.5rem }
+  .masthead { padding-block: 0.2rem }
+  .masthead h1 { font-size: 1.2rem }
+
+  main {
+    grid-template: "stage counsel" "stage panel" "wishes panel" 1fr / minmax(0, calc((100svh - 4.5rem) * 4 / 3)) minmax(22rem, 1fr);
+    column-gap: 0.6rem;
+  }
+
+  main > .counsel { margin-bottom: 0.3rem }
+  .wishes { margin-top: 0 }
+  .panel { gap: 0.3rem; padding: 0.4rem 0.75rem }
+  .panel:has(.diary) { grid-row: 1 / -1 }
+  .panel > header h2 { font-size: 1.15rem }
+  .controls { row-gap: 0.4rem }
+  .compass { grid-template-rows: repeat(3, 2.75rem) }
+  .forecast { min-height: 2.75rem; padding-block: 0.1rem }
+  .days { width: 9.5rem }
 }
 
 @media (max-width: 24rem) {

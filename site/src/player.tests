@@ -38,6 +38,15 @@ pub fn open_with_progress(saved_json: Str) -> BrowserTab {
   tab
 }
 
+pub fn open_phone(width: Int, height: Int) -> BrowserTab {
+  tab = open_blank_tab()
+  tab.set_frame_rate(4)
+  tab.add_touch_screen()
+  tab.resize(width, height)
+  tab.visit("/")
+  tab
+}
+
 table key_for(move: Char) -> Str {
   'N'  => "up"
   'E'  => "right"

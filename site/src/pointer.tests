@@ -1,20 +1,11 @@
-import test_tabs { BrowserTab, css, open_blank_tab, wait }
-import ./player { hex_at, on_canvas, open_cave, picture, text_of, tile }
+import test_tabs { BrowserTab, css, wait }
+import ./player { hex_at, on_canvas, open_cave, open_phone, picture, text_of, tile }
 
 with test_tabs
 
 fn point_at_tile(tab: BrowserTab, column: Int, row: Int) {
   pixel = on_canvas(tab, tile(column, row))
   tab.point_at(css(".stage canvas"), pixel.x, pixel.y)
-}
-
-fn open_phone(width: Int, height: Int) -> BrowserTab {
-  tab = open_blank_tab()
-  tab.set_frame_rate(4)
-  tab.add_touch_screen()
-  tab.resize(width, height)
-  tab.visit("/")
-  tab
 }
 
 test "pointing at a tile shows the organ that a click then puts on it" {
@@ -59,7 +50,7 @@ test "a drag that ends outside the canvas lets go of the egg" {
   expect picture(tab).contains("column 3, row 3")
 }
 
-test "on a phone that's turned sideways, a swipe at the edge scrolls down to the controls" {
+test "on a phone that's turned sideways, a swipe at the edge scrolls down to the calendar" {
   set_time_limit(120s)
   tab = open_phone(844, 390)
   tab.finger_down(css(".stage canvas"), 100.0, 100.0)
@@ -69,6 +60,7 @@ test "on a phone that's turned sideways, a swipe at the edge scrolls down to the
   tab.finger_move(css("main"), 40.0, 20.0)
   tab.finger_up()
   expect tab.bounding_box("Rest for the night").y < 390.0 and tab.is_disabled("Undo")
+  expect tab.bounding_box(css(".legend")).y < 390.0
 }
 
 test "a finger drags the egg out and back, and the rolls are returned" {

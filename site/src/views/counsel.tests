@@ -1,6 +1,6 @@
 // Asking the mother, on the page. rules/guidance.tests tries the routes that she picks.
 import test_tabs { BrowserTab, css }
-import ../player { await_answer, open_nest, open_page, picture, play, text_of }
+import ../player { await_answer, open_nest, open_page, open_phone, picture, play, text_of }
 
 with test_tabs
 
@@ -127,4 +127,51 @@ test "a player who does as her words say earns all three stars" {
   )
   tab.click("Roost (1)")
   expect tab.count(css("dialog .earned")) == 3
+}
+
+// It has lost a wish, and is as far as it can be from where she'd have it.
+const stray = `{"nest": "geysers", "eggs": {"geysers": "-SSEN"}}`
+
+test "on a phone either way up, the cave, Rest and all that she says are in view together" {
+  set_time_limit(120s)
+  (width, height) = each((390, 844), (844, 390))
+  tab = open_phone(width, height)
+  tab.store(:local, "dragon-egg", stray)
+  tab.reload()
+  await_answer()
+  tab.tap("Ask the mother")
+  expect her_words(tab).split(',').list().size == 8
+
+  parts = ".stage canvas, .actions button, .forecast, .outlook, .words, .offers button"
+  boxes = tab.bounding_boxes(css(parts))
+  expect boxes.size == 10 and tab.bounding_box(css(".masthead")).y == 0.0
+  for i, box in boxes {
+    (right, bottom) = (box.x + box.width, box.y + box.height)
+    expect box.x >= 0.0 and box.y >= 0.0 and right <= F64(width) and bottom <= F64(height)
+    expect boxes[i + 1..].all(other => {
+      other.x >= right
+        or other.y >= bottom
+        or other.x + other.width <= box.x
+        or other.y + other.height <= box.y
+    })
+  }
+}
+
+test "her longest route and the way back fit any window, and move no control" {
+  set_time_limit(120s)
+  for (width, height) in [
+    (320, 568), (390, 844), (568, 320), (667, 375), (844, 390), (932, 430), (1280, 800),
+  ] {
+    tab = open_nest("geysers", "")
+    tab.resize(width, height)
+    controls = css(".actions button, .offers button:first-child")
+    places = tab.bounding_boxes(controls)
+    tab.store(:local, "dragon-egg", stray)
+    tab.press("m")
+    expect her_words(tab).split(',').list().size == 8 and tab.count(css(".offers button")) == 2
+    is_cut_off =
+      tab.overflows_horizontally(css("html, .counsel, .tidings, .offers button, .wishes li"))
+    expect (width, is_cut_off, tab.bounding_boxes(controls)) == (width, false, places)
+    tab.close()
+  }
 }
