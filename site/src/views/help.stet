@@ -18,6 +18,7 @@ pub view Help(on.close) {
         <p>
           "At night, a vent gives its number in heat to the side that's down, and lava gives 1 to "
           "each side that faces it. A geyser gives 3 on every other night, and sleeps in between. "
+          "The number that the egg covers is shown beside it. "
           "An organ takes heat only on its own growth days. Heat makes it bigger, except that "
           "scales turn from white to green, red and gold."
         </p>
@@ -28,6 +29,24 @@ pub view Help(on.close) {
           "To fly, a dragon needs two full-grown wings or two enormous ones, and a tail that got "
           "some heat. Only enormous wings can lift enormous horns. It walks if a wing is tiny, or "
           "if one is small and the other enormous. Any other dragon glides."
+        </p>
+      </section>
+      <section>
+        <h3>"Look ahead"</h3>
+        <p>
+          "The outlook gives the most wishes that one dragon from this egg can still grant. "
+          "Only a night can lower it, and never a roll. A wish that no way of playing on can grant "
+          "is dimmed, and names the night that lost it. Once all three can't come true together, "
+          "you can go back to the last morning when they could."
+        </p>
+      </section>
+      <section>
+        <h3>"Ask the mother"</h3>
+        <p>
+          "She shows today's route, and the organ that would be underneath at its end. Of the "
+          "routes that keep the outlook as it is, she picks the one that gives the most heat "
+          "tonight, and then the shortest. Do as she says each day, and that many wishes come "
+          "true. Stars count the same with her help."
         </p>
       </section>
       <section>

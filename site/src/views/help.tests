@@ -6,8 +6,12 @@ import ../rules/body { Body, Gait, adjective }
 import ../rules/cave { Cave }
 import ../rules/diary { listed }
 import ../rules/egg { Egg }
+import ../rules/futures { egg_after, every_body }
+import ../rules/guidance
+import ../rules/handling
 import ../rules/nests { Nest }
 import ../rules/organs { ByOrgan, Calendar, Days, Grade, Organ, grade_for }
+import ../rules/outlook { day_to_go_back_to, night_that_lost, outlooks }
 import ../rules/pose { Direction, Pose, Side }
 
 with test_tabs
@@ -197,19 +201,76 @@ fn on_gaits() -> Text {
     + " Any other dragon glides."
 }
 
+// This Warm Hollow egg did well until its ninth night, which left the fire gland too cold.
+const late_slip = "E--ESE--WNES--WNW-N--"
+
+// The most wishes that one dragon can grant, found by trying every move.
+fn most_granted(egg: Egg) -> Int? {
+  every_body(egg).map(body => Nest.hollow.wishes_granted(body)).max()
+}
+
+fn on_the_outlook() -> Text {
+  (before, after) = (egg_after(:hollow, "E--ESE--WNES--WNW-N-"), egg_after(:hollow, late_slip))
+  expect outlooks(:hollow, [before, after]).map(outlook => outlook.best) == [3, 2]
+  expect most_granted(before) == 3 and most_granted(after) == 2
+  expect before.routes().all(route => most_granted(route.end) == 3)
+  "The outlook gives the most wishes that one dragon from this egg can still grant."
+    + " Only a night can lower it, and never a roll."
+}
+
+// foresight.tests reads the dimmed wishes, and presses the button.
+fn on_lost_wishes() -> Text {
+  mornings = handling.mornings(late_slip).map(moves => egg_after(:hollow, moves))
+  history = outlooks(:hollow, mornings)
+  for wish in Nest.hollow.wishes() {
+    can_come_true = every_body(mornings[9]).any(body => wish.is_granted(body))
+    expect night_that_lost(history, wish) == if can_come_true { none } else { some(9) }
+  }
+
+  expect day_to_go_back_to(history) == mornings[8].day() and day_to_go_back_to(history[..9]) is none
+  "A wish that no way of playing on can grant is dimmed, and names the night that lost it."
+    + " Once all three can't come true together, you can go back to the last morning when they could."
+}
+
+// stage.tests looks at her marks, and counsel.tests counts the stars.
+fn on_asking() -> Text {
+  var egg = egg_after(:hollow, "E--ESE--WNES--WNW-N-")
+  while not egg.is_ready() {
+    hers = guidance.route_to_nearest(egg, guidance.havens(:hollow, egg)) else panic("she has none")
+    good = egg.routes().filter(route => most_granted(route.end.rested() else egg) == 3)
+    merits = good.map(route => {
+      (Organ.all.sum(organ => Int(route.end.intake_tonight(organ))), -route.rolls.size)
+    })
+
+    expect merits[good.find(hers) else panic("she lost a wish")] == merits.max()
+    egg = hers.end.rested() else panic("the egg isn't ready")
+  }
+
+  expect Nest.hollow.wishes_granted(Body.inside(egg)) == 3
+  "She shows today's route, and the organ that would be underneath at its end."
+    + " Of the routes that keep the outlook as it is,"
+    + " she picks the one that gives the most heat tonight, and then the shortest."
+    + " Do as she says each day, and that many wishes come true. Stars count the same with her help."
+}
+
 test "the help says what the rules do, and nothing else" {
   set_time_limit(120s)
   tab = open_page()
   tab.click("How to play")
 
-  // pointer.tests and app.tests try the controls and keys that are named here.
+  // pointer.tests, app.tests and stage.tests try the controls, keys and marks that are named here.
   expect tab.texts(css(".help section > :not(dl)")) == [
     "Roll",
     "{on_time_and_rolls()} Click a tile, drag the egg or use the arrows. {on_turning()} {on_rolling_back()}",
     "Rest",
-    "{on_vents_and_lava()} {on_geysers()} {on_growth_days()} {on_size_and_color()}",
+    "{on_vents_and_lava()} {on_geysers()} The number that the egg covers is shown beside it."
+      + " {on_growth_days()} {on_size_and_color()}",
     "Hatch",
     on_gaits(),
+    "Look ahead",
+    "{on_the_outlook()} {on_lost_wishes()}",
+    "Ask the mother",
+    on_asking(),
     "Keys",
   ]
   expect tab.texts(css(".help dt, .help dd")).join(" | ")
