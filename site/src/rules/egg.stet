@@ -22,7 +22,7 @@ pub type Egg {
   claim @cave.at(@place) != :lava and @cave.at(@place) != :rock
   // The claims in this file spell out their numbers, so that a slip in a constant breaks them.
   claim @trail.size <= 4
-  claim @nights.size <= 10
+  claim @nights.size <= 10 and @earlier_trails.size == @nights.size
   // A trail never doubles back, since going back shortens it instead.
   claim every i in 1..@trail.size { @trail[i] != @trail[i - 1].opposite() }
   // Each night's heat came from the tiles where the egg lay, so the map tells its source.

@@ -4,10 +4,10 @@ import ./cave { Cave, Place }
 import ./egg { Egg }
 import ./pose { Direction, after, rolling_back_restores, way_back }
 
-type Move = roll(Direction) | rest
+pub type Move = roll(Direction) | rest
 
 // The egg after some moves, or none if one of them is refused.
-spec fn handled(egg: Egg, moves: [Move]) -> Egg? {
+pub spec fn handled(egg: Egg, moves: [Move]) -> Egg? {
   first = moves.first() else return egg
   match first {
     :roll(direction) => handled(try egg.rolled(direction), moves[1..])
@@ -98,12 +98,12 @@ pub proof fn way_back_stays_open(egg: Egg, out: [Move], there: Egg) {
   way_back_leads_home(egg.cave, egg.place, path_of(out), there.place)
 }
 
-spec fn rolled_along(egg: Egg, path: [Direction]) -> Egg? {
+pub spec fn rolled_along(egg: Egg, path: [Direction]) -> Egg? {
   first = path.first() else return egg
   rolled_along(try egg.rolled(first), path[1..])
 }
 
-proof fn one_more_roll(egg: Egg, path: [Direction], there: Egg, last: Direction) {
+pub proof fn one_more_roll(egg: Egg, path: [Direction], there: Egg, last: Direction) {
   require rolled_along(egg, path) == there
 
   claim rolled_along(egg, path + [last]) == there.rolled(last)

@@ -5,13 +5,18 @@ import ./egg { Egg, days_to_hatch, rolls_a_day }
 import ./nests { Wish }
 import ./organs { ByOrgan, Calendar, Grade, Organ, by_organ }
 import ./pose { Direction, Pose }
+import ./reach { can_grant }
+
+part search_proofs
 
 type Nights = Int where 0 <= it <= days_to_hatch
 type Rolls = Int where 0 <= it <= rolls_a_day
 
 // All of an egg that bears on its future. Many handlings lead to the same position, so the search
 // has far fewer of these to try. Here no roll is ever returned.
-data Position { nights: Nights, rolls_left: Rolls, place: Place, pose: Pose, heat: ByOrgan<Int> }
+type Position { nights: Nights, rolls_left: Rolls, place: Place, pose: Pose, heat: ByOrgan<Int> }
+  claim 0 <= @place.column < 7 and 0 <= @place.row < 5
+  claim every organ: Organ { 0 <= @heat.of(organ) <= 7 }
 
 data Quest { cave: Cave, calendar: Calendar, wishes: List<Wish> }
 
@@ -23,11 +28,16 @@ table telling_heat(wish: Wish, organ: Organ) -> Int {
   :organ(one, _) | _                => if one == organ { 7 } else { 0 }
 }
 
-fn Quest.capped(self, organ: Organ, heat: Int) -> Int {
+fn Quest.cap(self, organ: Organ) -> Int {
+  claim 0 <= result <= 7
+  claim every wish in @wishes { telling_heat(wish, organ) <= result }
+
   var cap = 0
   for wish in @wishes { cap = max(cap, telling_heat(wish, organ)) }
-  min(heat, cap)
+  cap
 }
+
+fn Quest.capped(self, organ: Organ, heat: Int) -> Int { min(heat, @cap(organ)) }
 
 fn Quest.position_of(self, egg: Egg) -> Position {
   Position {
@@ -40,6 +50,8 @@ fn Quest.position_of(self, egg: Egg) -> Position {
 }
 
 fn Quest.rested(self, at: Position) -> Position {
+  require at.nights < days_to_hatch
+
   day = at.nights + 1
   night = @cave.night(day, at.place, at.pose)
   heat = by_organ(organ => {
@@ -81,11 +93,24 @@ fn Quest.rules_out(self, at: Position, wish: Wish) -> Bool {
 }
 
 fn Quest.search(self, at: Position, edit dead_ends: Set<Position>) -> Bool {
+  proved require every end in dead_ends { not is_winnable(self, end) }
+  claim every end in dead_ends { not is_winnable(self, end) }
+  claim result == is_winnable(self, at)
+
   if at.nights == days_to_hatch {
     return @wishes.all(wish => wish.is_granted(Body { heat: at.heat }))
   }
 
-  if at.rolls_left == rolls_a_day and @wishes.any(wish => @rules_out(at, wish)) { return false }
+  if at.rolls_left == rolls_a_day and @wishes.any(wish => @rules_out(at, wish)) {
+    prove every wish in @wishes {
+      if @rules_out(at, wish) { not is_winnable(self, at) }
+    } by {
+      ruled_out_is_lost(self, at, wish)
+    }
+
+    return false
+  }
+
   if dead_ends.has(at) { return false }
   if @search(@rested(at), edit dead_ends) { return true }
   for way in Direction.all {
@@ -99,10 +124,20 @@ fn Quest.search(self, at: Position, edit dead_ends: Set<Position>) -> Bool {
 // For each of some eggs from one nest, whether it can still hatch a dragon that grants all these
 // wishes. They're taken together, since what's learned about one saves work on the next.
 pub fn which_can_grant(wishes: [Wish], eggs: [Egg]) -> List<Bool> {
+  proved require every egg in eggs {
+    egg.trail.is_empty() and egg.cave == eggs[0].cave and egg.calendar == eggs[0].calendar
+  }
+
+  claim result.size == eggs.size
+  claim every i, egg in eggs { result[i] == can_grant(egg, wishes) }
+
   first = eggs.first() else return []
   quest = Quest { cave: first.cave, calendar: first.calendar, wishes }
   var dead_ends = Set<Position>(), answers = List<Bool>()
   for egg in eggs {
+    invariant every end in dead_ends { not is_winnable(quest, end) }
+
+    proof winnable_is_within_reach(quest, egg)
     answers.push(quest.search(quest.position_of(egg), edit dead_ends))
   }
 
