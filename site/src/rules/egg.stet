@@ -3,6 +3,7 @@
 import ./cave { Cave, Heat, Night, Place }
 import ./organs { Calendar, Organ, heat_on_side_during }
 import ./pose { Direction, Pose }
+import ./retracing
 
 pub const days_to_hatch = 10
 pub const rolls_a_day = 4
@@ -203,8 +204,36 @@ pub data Route { rolls: List<Direction>, end: Egg }
 // The shortest route to each way that the egg can lie today. It may begin by going back. Shorter
 // ones come first, and then they go by the first roll that differs: north, east, south, west.
 pub fn Egg.routes(self) -> List<Route> {
+  claim every route in result { retracing.rolled_along(self, route.rolls) == route.end }
+
+  // None is left out, since no roll leads off the list.
+  claim ends_at(result, self)
+  claim every route in result { leads_only_to(result, route.end) }
+
   var found: List<Route> = [Route { rolls: [], end: self }], next = 0
   while found.get(next) is some(route) {
+    invariant 0 <= next <= found.size and found.size >= 1 and found[0].end == self
+    invariant every other in found { retracing.rolled_along(self, other.rolls) == other.end }
+    invariant every other in found {
+      if other.rolls.last() is some(last) and other.end.rolled(last.opposite()) is some(before) {
+        ends_at(found, before)
+      }
+    }
+
+    invariant every i in 0..next { leads_only_to(found, found[i].end) }
+
+    prove every way: Direction {
+      if route.end.rolled(way) is some(end) {
+        retracing.rolled_along(self, route.rolls + [way]) == end
+          and end.rolled(way.opposite()) == route.end
+      }
+    } by {
+      retracing.one_more_roll(self, route.rolls, route.end, way)
+      if route.end.rolled(way) is some(end) {
+        retracing.trying_a_route_costs_nothing(route.end, [way], end)
+      }
+    }
+
     found.extend(route.onward())
     next += 1
   }
@@ -212,8 +241,28 @@ pub fn Egg.routes(self) -> List<Route> {
   found
 }
 
+pub spec fn ends_at(routes: [Route], egg: Egg) -> Bool {
+  any route in routes { route.end == egg }
+}
+
+pub spec fn leads_only_to(routes: [Route], egg: Egg) -> Bool {
+  every way: Direction {
+    if egg.rolled(way) is some(next) { ends_at(routes, next) }
+  }
+}
+
 // The routes that are one roll longer, and don't double back.
 fn Route.onward(self) -> List<Route> {
+  claim every route in result {
+    route.rolls.last() is some(way)
+      and route.rolls == @rolls + [way]
+      and @end.rolled(way) == route.end
+  }
+
+  claim every way: Direction {
+    if @rolls.last() != way.opposite() and @end.rolled(way) is some(next) { ends_at(result, next) }
+  }
+
   var longer = List<Route>()
   for way in Direction.all {
     if @rolls.last() == way.opposite() { continue }

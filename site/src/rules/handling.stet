@@ -33,12 +33,25 @@ pub fn write(egg: Egg) -> Text {
 
 // The moves that had been made by each morning so far, from day 1 to today.
 pub fn mornings(handling: Str) -> List<Text> {
+  claim result.size == nights_in(handling.bytes) + 1
+  claim every nights, moves in result { is_morning(handling.bytes, nights, moves.bytes) }
+
   var found: List<Text> = [""]
   for i, symbol in handling.bytes {
+    invariant found.size == nights_in(handling.bytes[..i]) + 1
+    invariant every nights, moves in found { is_morning(handling.bytes, nights, moves.bytes) }
+
     if symbol == '-' { found.push(handling.first_bytes(i + 1)) }
   }
 
   found
+}
+
+spec fn nights_in(handling: [u8]) -> Int { handling.count(symbol => symbol == '-') }
+
+// The moves are those that the handling begins with, up to the end of this many nights.
+spec fn is_morning(handling: [u8], nights: Int, moves: [u8]) -> Bool {
+  moves.is_prefix_of(handling) and nights_in(moves) == nights and (moves.last() else '-') == '-'
 }
 
 expect mornings("") == [""]
@@ -133,5 +146,48 @@ pub proof fn undo_takes_back_the_move_named(start: Egg, handling: Str, egg: Egg)
     some(:night) => undone is some(before) and before.rested() == egg
     some(:roll) => undone is some(before) and any way: Direction { before.rolled(way) == egg }
     none => egg == start
+  }
+}
+
+// Going back to a morning keeps every earlier night and trail, and leaves no roll of that day.
+pub proof fn going_back_keeps_the_past(
+  start: Egg,
+  handling: [u8],
+  egg: Egg,
+  nights: Int,
+  moves: [u8],
+) {
+  require start.nights.is_empty() and start.trail.is_empty()
+  require played_from(start, handling) == egg and is_morning(handling, nights, moves)
+
+  claim played_from(start, moves) is some(then)
+    and then.nights == egg.nights[..nights]
+    and then.earlier_trails == egg.earlier_trails[..nights]
+    and then.trail.is_empty()
+
+  past_is_kept(start, handling, egg, moves.size)
+  prove moves == handling[..moves.size]
+  if played_from(start, moves) is some(then) { each_dash_is_a_night(start, moves, then) }
+}
+
+proof fn past_is_kept(start: Egg, handling: [u8], egg: Egg, kept: Int) {
+  require played_from(start, handling) == egg and 0 <= kept <= handling.size
+
+  claim played_from(start, handling[..kept]) is some(then)
+    and then.nights.is_prefix_of(egg.nights)
+    and then.earlier_trails.is_prefix_of(egg.earlier_trails)
+
+  if kept < handling.size and played_from(start, handling[..handling.size - 1]) is some(before) {
+    past_is_kept(start, handling[..handling.size - 1], before, kept)
+  }
+}
+
+proof fn each_dash_is_a_night(start: Egg, handling: [u8], egg: Egg) {
+  require played_from(start, handling) == egg
+
+  claim egg.nights.size == start.nights.size + nights_in(handling)
+
+  if handling.size > 0 and played_from(start, handling[..handling.size - 1]) is some(before) {
+    each_dash_is_a_night(start, handling[..handling.size - 1], before)
   }
 }

@@ -36,7 +36,7 @@ pub spec fn is_best(nest: Nest, egg: Egg, best: Int) -> Bool {
     }
 }
 
-proof fn one_way(egg: Egg, play: Play, body: Body) {
+pub proof fn one_way(egg: Egg, play: Play, body: Body) {
   require hatched(egg, play.moves) == body
 
   claim can_hatch(egg, body)
@@ -89,4 +89,11 @@ pub proof fn every_egg_can_hatch(egg: Egg) {
   } else {
     ready_egg_can_hatch(egg)
   }
+}
+
+// On hatching day, the best is just what the dragon grants.
+pub proof fn ready_egg_grants_its_best(nest: Nest, egg: Egg, best: Int) {
+  require egg.is_ready() and is_best(nest, egg, best)
+
+  claim nest.wishes_granted(Body.inside(egg)) == best
 }
