@@ -212,7 +212,6 @@ pub fn Egg.routes(self) -> List<Route> {
 
   var found: List<Route> = [Route { rolls: [], end: self }], next = 0
   while found.get(next) is some(route) {
-    invariant 0 <= next <= found.size and found.size >= 1 and found[0].end == self
     invariant every other in found { retracing.rolled_along(self, other.rolls) == other.end }
     invariant every other in found {
       if other.rolls.last() is some(last) and other.end.rolled(last.opposite()) is some(before) {

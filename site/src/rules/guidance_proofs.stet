@@ -55,10 +55,6 @@ proof fn routes_reach_all(egg: Egg, routes: [Route]) {
 
   claim every there: Egg { can_roll_to(egg, there) == ends_at(routes, there) }
 
-  prove every route in routes { can_roll_to(egg, route.end) } by {
-    one_path(egg, Rolls { ways: route.rolls }, route.end)
-  }
-
   prove every there: Egg {
     every rolls: Rolls {
       if rolled_along(egg, rolls.ways) == there { ends_at(routes, there) }
@@ -136,14 +132,10 @@ pub proof fn roll_changes_no_haven(nest: Nest, egg: Egg, way: Direction, next: E
 
   claim every there: Egg { is_haven(nest, next, there) == is_haven(nest, egg, there) }
 
-  trying_a_route_costs_nothing(egg, [way], next)
   roll_adds_no_place(egg, way, next)
   roll_adds_no_place(next, way.opposite(), egg)
   roll_changes_no_future(egg, way, next)
   prove every best: Int { is_best(nest, next, best) == is_best(nest, egg, best) }
-  prove every there: Egg {
-    keeps_best(nest, next, there) == keeps_best(nest, egg, there)
-  }
 }
 
 proof fn roll_adds_no_place(egg: Egg, way: Direction, next: Egg) {

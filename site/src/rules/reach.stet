@@ -46,8 +46,6 @@ pub proof fn ready_egg_can_hatch(egg: Egg) {
   require egg.is_ready()
 
   claim can_hatch(egg, Body.inside(egg))
-
-  one_way(egg, Play { moves: [] }, Body.inside(egg))
 }
 
 // No move opens a future that the egg hadn't got, so a wish that's lost stays lost.

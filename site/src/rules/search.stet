@@ -135,8 +135,6 @@ pub fn which_can_grant(wishes: [Wish], eggs: [Egg]) -> List<Bool> {
   quest = Quest { cave: first.cave, calendar: first.calendar, wishes }
   var dead_ends = Set<Position>(), answers = List<Bool>()
   for egg in eggs {
-    invariant every end in dead_ends { not is_winnable(quest, end) }
-
     proof winnable_is_within_reach(quest, egg)
     answers.push(quest.search(quest.position_of(egg), edit dead_ends))
   }

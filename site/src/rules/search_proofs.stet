@@ -68,11 +68,10 @@ proof fn egg_can_follow(quest: Quest, at: Position, egg: Egg) {
   claim can_grant(egg, quest.wishes)
 
   if at.nights == 10 {
+    // The position's capped heat grants just what the egg's real heat does.
     caps_change_no_wish(quest, at, egg)
     ready_egg_can_hatch(egg)
   } else if is_winnable(quest, quest.rested(at)) {
-    nights_agree(quest, at, egg)
-    prove egg.rested() is not none
     if egg.rested() is some(next) {
       egg_can_follow(quest, quest.rested(at), next)
       move_adds_no_future(egg, :rest, next)
@@ -117,7 +116,6 @@ proof fn roll_keeps_doom(quest: Quest, egg: Egg, way: Direction, next: Egg) {
 
   if not egg.is_way_back(way) {
     trying_a_route_costs_nothing(egg, [way], next)
-    prove next.rolled(way.opposite()) == egg
     prove quest.rolled(quest.position_of(egg), way) == quest.position_of(next)
   }
 }
