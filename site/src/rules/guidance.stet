@@ -8,7 +8,13 @@ import ./outlook { outlooks }
 
 part guidance_proofs
 
-fn warmth_tonight(egg: Egg) -> Int { Organ.all.sum(organ => Int(egg.intake_tonight(organ))) }
+fn warmth_tonight(egg: Egg) -> Int {
+  claim if egg.rested() is some(next) {
+    result == Organ.all.sum(organ => next.heat(organ) - egg.heat(organ))
+  }
+
+  Organ.all.sum(organ => Int(egg.intake_tonight(organ)))
+}
 
 // The ways for the egg to lie tonight that keep the best, and are the warmest of those that do.
 pub fn havens(nest: Nest, egg: Egg) -> List<Egg> {
