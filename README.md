@@ -63,8 +63,9 @@ rolls can be rolled back, so no roll changes either.
   tab has changed the egg.
 
 Each answer comes within a second on a desktop computer, and play goes on meanwhile. An answer for
-an earlier egg is never shown as this one's. On a phone of 390 by 844, either way up, the cave,
-Rest, the outlook, both buttons and her words are in view together.
+an earlier egg is never shown as this one's, so the outlook gives way until the new one comes. A
+wish that's already lost stays dimmed, and the mother can already be asked. On a phone of 390 by
+844, either way up, the cave, Rest, the outlook, both buttons and her words are in view together.
 
 ## The rules that it keeps
 
@@ -101,13 +102,27 @@ Each of these is proved, up to where it says that the proof stops.
   night behind it if the last is called a night, and one roll behind if it's called a roll. Putting
   that word on the button, replaying those moves when it's pressed, and that the day gets its roll
   back are only tested.
+- **An outlook is never wrong.** For an egg as it is in the morning, some way of playing on grants
+  exactly the best, and none grants more. A wish is called out of reach just when no way grants it.
+  No roll changes what can hatch, and no night adds to it. That's proved of the real rules, for any
+  number of moves. Asking about the right mornings, picking out the night and the day to name, and
+  showing them are only tested.
+- **The mother is never wrong.** Until hatching day she has a route, the rules allow it, and a
+  night's rest at its end leaves the best as it is. On hatching day the best is what the dragon
+  grants, so doing as she says each day grants exactly the best. No other route that keeps the best
+  gives more heat tonight. How she breaks ties, her words and marks, and that the page gives her the
+  right egg are only tested.
+- **Going back keeps all that came before that morning,** every night and trail, and none of that
+  day's rolls. That's proved of the moves that are kept. Choosing the morning and saving those moves
+  are only tested.
 - **The picture of a rolling egg starts from the right orientation:** the one that the rolls still
   to be shown will turn into the real egg's. Queueing those rolls, and placing and painting the
   shell, are only tested.
 - **Restart and hatching discard an egg only after** the player has agreed, or its dragon has been
-  handed to the roost. Only hatching adds to the roost, and opening a friend's link saves no egg or
-  dragon. Nothing else saves an egg but rolling, resting, Undo and choosing a nest. That those four
-  save the right egg is only tested. These rest on Stet's experimental model of a page.
+  handed to the roost. Going back discards days only after the player has agreed. Only hatching adds
+  to the roost, and opening a friend's link saves no egg or dragon. Nothing else saves an egg but
+  rolling, resting, Undo and choosing a nest, so asking the mother doesn't. That those four save the
+  right egg is only tested. These rest on Stet's experimental model of a page.
 - **A save replaces an egg just when it's the one that the player saw,** and leaves the other nests
   and the roost alone. Adding a dragon keeps every other dragon and egg. That each control says
   rightly which egg was seen is only tested, and so is reading the saved egg to compare it with.
@@ -119,12 +134,15 @@ to, the page saves nothing more until it's reloaded.
 These are checked as the page runs:
 
 - A map has the right size, known tiles and an egg on open floor, or the page panics.
+- A nest has three wishes, and outlooks are asked only of one cave's mornings, or the search panics.
 - A saved egg or a link is replayed through the rules. An egg that breaks them is replaced by a new
   one, and such a link is refused.
 
 These are only tested, besides those named above:
 
 - Whole games in random caves, against a plain model of "How to play" (rules/model.tests).
+- The mother's choice of route, ties included, against a plain model that tries every move on the
+  last two days (rules/guidance.tests).
 - That the six nests haven't changed in any tile, start, growth day or name, and that a sample of
   old links from each gives the same dragons, with the same names (rules/final.tests).
 - That the help and each nest's advice agree with the rules. The tests try out what each sentence
@@ -132,11 +150,16 @@ These are only tested, besides those named above:
   rules/advice.tests).
 - The page: its controls, Undo, the calendar and forecast, stars, saving, two tabs at once, and
   its fit in windows from 320 pixels across or high.
+- That no earlier egg's answer shows, and that the outlook is announced only when it changes. That's
+  read from the markup, and not with a real screen reader.
 - That each nest's cave can be drawn from the map that a screen reader gets. That's read from the
   markup, and hasn't been tried with a real screen reader.
 - The drawings, at a few pixels each, and otherwise by eye. The pixels follow a rolling egg along
   one winding route, Geyser Field through two nights, and one flyer, one glider and one walker for
   several seconds.
+
+The mother's speed was measured by hand. In Chromium, the slowest answer for 40 random games in each
+nest took under 0.1 seconds. She works in a worker, or on the page itself if that can't be loaded.
 
 For someone who asks for less motion, the hatchling is held still in the middle of its flight, glide
 or walk. Nobody has listened to the sounds.
@@ -144,8 +167,12 @@ or walk. Nobody has listened to the sounds.
 ## The code
 
 In site/src, rules/ has the rules and art/ has the drawing, and neither has any state. game.stet
-holds the egg, motion.stet what the picture is in the middle of, and saved.stet what's kept. views/
-has the markup. rules/retracing.stet holds only proofs.
+holds the egg, motion.stet what the picture is in the middle of, foresight.stet the mother's
+answers, and saved.stet what's kept. views/ has the markup.
+
+In rules/, search.stet finds whether some wishes can be granted together, outlook.stet makes an
+outlook of that, and guidance.stet picks her route. reach.stet says what they have to mean. It holds
+only definitions and proofs, as do retracing.stet and the files that end in _proofs.
 
 It uses Stet's look, icons, dialog, toasts, tooltips, shortcuts and extra/data_table. It leaves
 extra/undo, whose history is held in memory: Undo here replays the saved moves but the last, so it
