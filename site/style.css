@@ -22,7 +22,7 @@ h2 { font-family: var(--font-heading) }
 
 .page {
   --panel-width: 25rem;
-  max-width: max(58rem, calc((100dvh - 14.5rem) * 4 / 3 + var(--panel-width) + 3rem));
+  max-width: max(58rem, calc((100dvh - 15rem) * 4 / 3 + var(--panel-width) + 3rem));
   margin: 0 auto;
   padding: 0 1rem 0.5rem;
   background: none;
@@ -164,7 +164,7 @@ th .days > .today { background: var(--gold); color: var(--cave) }
 .wishes ul { display: flex; flex-wrap: wrap; gap: 0.4rem; margin: 0; padding: 0 }
 
 .wishes li {
-  flex: 1 1 11rem;
+  flex: 1 1 13rem;
   display: grid;
   grid-template-columns: auto 1fr;
   align-content: start;
@@ -246,12 +246,18 @@ dialog.popup { width: min(50rem, 100vw - 1rem); max-width: none }
 .help { display: grid; grid-template-columns: repeat(auto-fit, minmax(min(18rem, 100%), 1fr)); gap: 1rem 2rem }
 .help h3 { margin-bottom: 0.25rem }
 
+/* Under a large cave the wishes share one row, each as wide as its words need. */
+@media (width > 54rem) and (height > 30rem) {
+  .wishes ul { flex-wrap: nowrap }
+  .wishes li { flex-basis: auto }
+}
+
 @media (max-height: 45rem) {
   .panel { gap: 0.5rem; padding-block: 0.6rem }
   .calendar :is(th, td) { padding-block: 0.25rem }
 }
 
-@media (max-height: 45rem) and (min-width: 54rem) {
+@media (max-height: 45rem) and (width > 54rem) {
   .wishes li { column-gap: 0.4rem; padding: 0.3rem 0.5rem; font-size: 0.8rem }
 }
 
@@ -260,7 +266,6 @@ dialog.popup { width: min(50rem, 100vw - 1rem); max-width: none }
   .masthead h1 { font-size: 1.35rem }
   main { grid-template: "stage" "counsel" "panel" "wishes" / minmax(0, 1fr) }
   .wishes { margin-top: 0.6rem }
-  .wishes li { flex-basis: 13rem }
   .panel { padding: 0.75rem }
   .diary { flex: none }
   .farewell { order: -1 }

@@ -175,3 +175,12 @@ test "her longest route and the way back fit any window, and move no control" {
     tab.close()
   }
 }
+
+test "a laptop shows the whole page without scrolling, lost wishes and all" {
+  set_time_limit(120s)
+  tab = open_nest("hollow", "E------")
+  for (width, height) in [(1280, 720), (1280, 800), (1366, 657), (1920, 950)] {
+    tab.resize(width, height)
+    expect (height, tab.bounding_box(css(".page")).height <= F64(height)) == (height, true)
+  }
+}
