@@ -158,8 +158,9 @@ These are only tested, besides those named above:
   one winding route, Geyser Field through two nights, and one flyer, one glider and one walker for
   several seconds.
 
-The mother's speed was measured by hand. In Chromium, the slowest answer for 40 random games in each
-nest took under 0.1 seconds. She works in a worker, or on the page itself if that can't be loaded.
+No proof says that the mother answers in time. That was measured by hand: in Chromium, the slowest
+answer for 40 random games in each nest took under 0.1 seconds. She works in a worker, or on the
+page itself if that can't be loaded.
 
 For someone who asks for less motion, the hatchling is held still in the middle of its flight, glide
 or walk. Nobody has listened to the sounds.

@@ -37,16 +37,18 @@ pub view Help(on.close) {
           "The outlook gives the most wishes that one dragon from this egg can still grant. "
           "Only a night can lower it, and never a roll. A wish that no way of playing on can grant "
           "is dimmed, and names the night that lost it. Once all three can't come true together, "
-          "you can go back to the last morning when they could."
+          "you can go back to the last morning when they could. That loses the rolls and nights "
+          "since then, so you're asked first."
         </p>
       </section>
       <section>
         <h3>"Ask the mother"</h3>
         <p>
-          "She shows today's route, and the organ that would be underneath at its end. Of the "
-          "routes that keep the outlook as it is, she picks the one that gives the most heat "
-          "tonight, and then the shortest. Do as she says each day, and that many wishes come "
-          "true. Stars count the same with her help."
+          "She shows today's route, and the organ that would be underneath at its end. It may "
+          "begin by rolling back. Of the routes that keep the outlook as it is, she picks the one "
+          "that gives the most heat tonight, and then the shortest. Do as she says each day, and "
+          "that many wishes come true. Stars count the same with her help. She can't be asked on "
+          "hatching day, or once no wish can come true."
         </p>
       </section>
       <section>

@@ -230,9 +230,10 @@ fn on_lost_wishes() -> Text {
   expect day_to_go_back_to(history) == mornings[8].day() and day_to_go_back_to(history[..9]) is none
   "A wish that no way of playing on can grant is dimmed, and names the night that lost it."
     + " Once all three can't come true together, you can go back to the last morning when they could."
+    + " That loses the rolls and nights since then, so you're asked first."
 }
 
-// stage.tests looks at her marks, and counsel.tests counts the stars.
+// stage.tests looks at her marks, and counsel.tests counts the stars and tries asking too late.
 fn on_asking() -> Text {
   var egg = egg_after(:hollow, "E--ESE--WNES--WNW-N-")
   while not egg.is_ready() {
@@ -247,10 +248,15 @@ fn on_asking() -> Text {
   }
 
   expect Nest.hollow.wishes_granted(Body.inside(egg)) == 3
+  stray = egg_after(:hollow, "N")
+  way = guidance.route_to_nearest(stray, guidance.havens(:hollow, stray))?.rolls
+  expect way == [Direction.south, :east]
   "She shows today's route, and the organ that would be underneath at its end."
+    + " It may begin by rolling back."
     + " Of the routes that keep the outlook as it is,"
     + " she picks the one that gives the most heat tonight, and then the shortest."
     + " Do as she says each day, and that many wishes come true. Stars count the same with her help."
+    + " She can't be asked on hatching day, or once no wish can come true."
 }
 
 test "the help says what the rules do, and nothing else" {
