@@ -61,11 +61,22 @@ rolls can be rolled back, so no roll changes either.
   on whose morning all three wishes could come true together. It asks first. The egg is then as it
   was that morning, and Undo goes on from there. Like Restart, it's dropped with a notice if another
   tab has changed the egg.
+- **Try again from day 3,** or whichever it is, is on the page of every dragon that missed a wish,
+  whether it has just hatched, or comes from the roost or a link. The day is chosen as for going
+  back, and the button appears once that's known. It takes you to the dragon's own nest, with the
+  egg as the dragon's was that morning. From day 1 that's a new egg, held to the lava.
+  - From there it's an egg like any other. It's saved, Undo goes back through its earlier days, and
+    the mother waits to be asked. When it hatches, it joins the roost and earns its stars, even if
+    its first days were a friend's. Until then, the roost and the stars are as they were.
+  - A nest holds one egg. So if you're raising another there, it asks before it replaces that one.
+    It doesn't ask if that egg has no roll or night yet, or is just the one that you'd get.
+  - If another tab has changed that nest's egg, it's dropped with a notice, and you see that egg.
 
 Each answer comes within a second on a desktop computer, and play goes on meanwhile. An answer for
 an earlier egg is never shown as this one's, so the outlook gives way until the new one comes. A
 wish that's already lost stays dimmed, and the mother can already be asked. On a phone of 390 by
 844, either way up, the cave, Rest, the outlook, both buttons and her words are in view together.
+So are all the buttons on a dragon's page.
 
 ## The rules that it keeps
 
