@@ -99,6 +99,13 @@ pub fn replay(nest: Nest, handling: Str) -> Egg? {
   egg
 }
 
+// An egg from this nest as it was on the morning of a day, before any of that day's rolls.
+pub fn on_morning(nest: Nest, egg: Egg, day: Int) -> Egg {
+  require 1 <= day <= egg.day()
+
+  replay(nest, mornings(write(egg))[day - 1]) else panic("these moves were allowed before")
+}
+
 spec fn survives_saving(start: Egg, egg: Egg) -> Bool { played_from(start, written(egg)) == egg }
 
 // A new egg reads back as it was written, and no move changes that. So it's true of every egg that

@@ -49,6 +49,16 @@ test "Undo goes back through every night, and every roll that still stands" (
   }
 }
 
+test "an egg can be had again as it was on each morning" (nest: Nest, moves: List<Direction?>) {
+  var egg = nest.new_egg(), woken: List<Egg> = [nest.new_egg()]
+  for move in moves {
+    egg = (if move is some(direction) { egg.rolled(direction) } else { egg.rested() }) else continue
+    if move is none { woken.push(egg) }
+  }
+
+  for i, then in woken { expect on_morning(nest, egg, i + 1) == then }
+}
+
 test "a roll that was rolled back isn't written" {
   expect write(played(:hollow, [:east, none, none, :north, :east, :west])) == "E--N"
 }
