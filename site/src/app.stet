@@ -36,6 +36,7 @@ claim never uses saved.keep_egg except [
   game.visit,
   game.discard_egg,
   game.discard_days_from,
+  game.replace_egg,
 ]
 
 // Eggs and dragons are saved only by the two functions whose claims say what they leave alone.

@@ -145,6 +145,33 @@ pub fn discard_days_from(day: Int, seen: Egg) {
   go_back_to(handling.mornings(handling.write(seen))[day - 1], seen)
 }
 
+pub action try_again(dragon: Hatchling, day: Int) {
+  skip if running
+
+  // A nest holds one egg, and the player may be raising another there.
+  seen = saved.egg_in(dragon.nest)
+  earlier = handling.on_morning(dragon.nest, dragon.egg, day)
+  if handling.write(seen).is_empty()
+      or seen == earlier
+      or await dialog.confirm(
+        "Replace your egg in {dragon.nest.title}?",
+        detail: "You're raising another egg there. Its rolls and nights will be lost.",
+        accept: "Replace it",
+      ) {
+    replace_egg(dragon.nest, seen, earlier)
+  }
+}
+
+pub fn replace_egg(chosen: Nest, seen: Egg, replacement: Egg) {
+  @nest = chosen
+  @egg = replacement
+  @question = none
+  finish_move(seen)
+
+  // This comes last, since the nest may have turned out to hold another tab's egg.
+  show(first_scene(@egg))
+}
+
 pub fn undo() {
   go_back_to(handling.without_last_move(handling.write(@egg)), @egg)
 }

@@ -1,10 +1,12 @@
 // The hatchling's diary, which takes the place of the controls once an egg has hatched.
 import icons { Icon }
+import ../foresight
 import ../game
 import ../rules/diary
 import ../rules/egg { days_to_hatch }
 import ../rules/hatchling { Hatchling }
 import ../rules/organs { Organ }
+import ../rules/outlook { day_to_go_back_to }
 import ../saved
 import ../sharing
 import ./emblem { Emblem }
@@ -23,6 +25,15 @@ pub view DiaryPage(dragon: Hatchling) {
       if Nest.all.get(Int(game.nest) + 1) is some(next) and saved.stars(game.nest) > 0 {
         <button class="primary" on.click={game.visit(next)}>
           "Next nest"<Icon name={icons.arrow_right}/>
+        </button>
+      }
+      if day_to_go_back_to(foresight.history) is some(day) {
+        <button
+          class="again"
+          data-tip="When all three wishes could still come true"
+          on.click={game.try_again(dragon, day)}
+        >
+          <Icon name={icons.history}/>"Try again from day {day}"
         </button>
       }
     </div>
