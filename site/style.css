@@ -219,6 +219,8 @@ th .days > .today { background: var(--gold); color: var(--cave) }
 .diary ul li { display: flex; gap: 0.5rem; margin: 0 }
 .farewell { display: flex; flex-wrap: wrap; gap: 0.4rem }
 .farewell button { flex: 1 1 40%; min-height: 2.5rem }
+/* This one comes a moment after the rest, so it has a row of its own and squeezes none of them. */
+.farewell .again { flex-basis: 100% }
 
 /* The dialogs. */
 
@@ -267,7 +269,8 @@ dialog.popup { width: min(50rem, 100vw - 1rem); max-width: none }
   main { grid-template: "stage" "counsel" "panel" "wishes" / minmax(0, 1fr) }
   .wishes { margin-top: 0.6rem }
   .panel { padding: 0.75rem }
-  .diary { flex: none }
+  /* When Try again comes, the diary makes way, and not the buttons above it. */
+  .diary { flex: none; overflow-anchor: none }
   .farewell { order: -1 }
   .tools button { padding-inline: 0.45rem }
   .panel .calendar { font-size: 0.72rem }
