@@ -52,6 +52,15 @@ pub view Help(on.close) {
         </p>
       </section>
       <section>
+        <h3>"Try again"</h3>
+        <p>
+          "If a dragon missed a wish, its page lets you try again from the last morning when all "
+          "three could come true together. You get its egg as it was then, in its own nest, even "
+          "if the dragon is a friend's. Your roost stays as it is until that egg hatches. If "
+          "you're raising another egg in that nest, you're asked before it's replaced."
+        </p>
+      </section>
+      <section>
         <h3>"Keys"</h3>
         <shortcuts.Sheet commands={keys.commands}/>
       </section>

@@ -259,6 +259,21 @@ fn on_asking() -> Text {
     + " She can't be asked on hatching day, or once no wish can come true."
 }
 
+// game.tests presses the button, for a friend's dragon too, and looks at the roost and the
+// question.
+fn on_trying_again() -> Text {
+  hatched = egg_after(:hollow, "{late_slip}-")
+  mornings = handling.mornings(handling.write(hatched)).map(moves => egg_after(:hollow, moves))
+  day = day_to_go_back_to(outlooks(:hollow, mornings)) else panic("it missed a wish")
+  expect most_granted(handling.on_morning(:hollow, hatched, day)) == 3
+  expect most_granted(handling.on_morning(:hollow, hatched, day + 1)) == 2
+  "If a dragon missed a wish,"
+    + " its page lets you try again from the last morning when all three could come true together."
+    + " You get its egg as it was then, in its own nest, even if the dragon is a friend's."
+    + " Your roost stays as it is until that egg hatches."
+    + " If you're raising another egg in that nest, you're asked before it's replaced."
+}
+
 test "the help says what the rules do, and nothing else" {
   set_time_limit(120s)
   tab = open_page()
@@ -277,6 +292,8 @@ test "the help says what the rules do, and nothing else" {
     "{on_the_outlook()} {on_lost_wishes()}",
     "Ask the mother",
     on_asking(),
+    "Try again",
+    on_trying_again(),
     "Keys",
   ]
   expect tab.texts(css(".help dt, .help dd")).join(" | ")
