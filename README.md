@@ -116,24 +116,31 @@ Each of these is proved, up to where it says that the proof stops.
 - **An outlook is never wrong.** For an egg as it is in the morning, some way of playing on grants
   exactly the best, and none grants more. A wish is called out of reach just when no way grants it.
   No roll changes what can hatch, and no night adds to it. That's proved of the real rules, for any
-  number of moves. Asking about the right mornings, picking out the night and the day to name, and
-  showing them are only tested.
+  number of moves. Asking about the right mornings, picking out the night to name, and showing them
+  are only tested.
 - **The mother is never wrong.** Until hatching day she has a route, the rules allow it, and a
   night's rest at its end leaves the best as it is. On hatching day the best is what the dragon
   grants, so doing as she says each day grants exactly the best. No other route that keeps the best
   gives more heat tonight. How she breaks ties, her words and marks, and that the page gives her the
   right egg are only tested.
 - **Going back keeps all that came before that morning,** every night and trail, and none of that
-  day's rolls. That's proved of the moves that are kept. Choosing the morning and saving those moves
-  are only tested.
+  day's rolls. That's proved of the moves that are kept. Saving those moves is only tested.
+- **Trying again gives the dragon's own past:** an egg with exactly its rolls and nights from before
+  that morning, and none of that day's. That the button asks for the right dragon and day, and saves
+  that egg in the dragon's nest, is only tested.
+- **The day to go back to, or to try again from, still has all three wishes.** One dragon could
+  grant them all that morning, and none could the next. That's proved given each morning's outlook,
+  in order. Gathering those, and that a day is named whenever there is one, are only tested.
 - **The picture of a rolling egg starts from the right orientation:** the one that the rolls still
   to be shown will turn into the real egg's. Queueing those rolls, and placing and painting the
   shell, are only tested.
 - **Restart and hatching discard an egg only after** the player has agreed, or its dragon has been
-  handed to the roost. Going back discards days only after the player has agreed. Only hatching adds
-  to the roost, and opening a friend's link saves no egg or dragon. Nothing else saves an egg but
-  rolling, resting, Undo and choosing a nest, so asking the mother doesn't. That those four save the
-  right egg is only tested. These rest on Stet's experimental model of a page.
+  handed to the roost. Going back discards days only after the player has agreed. Trying again
+  replaces an egg only after that too, unless it has no roll or night, or is the same as the new
+  one. Only hatching adds to the roost, so trying again adds no dragon, and opening a friend's link
+  saves no egg or dragon. Nothing else saves an egg but rolling, resting, Undo and choosing a nest,
+  so asking the mother doesn't. That those four save the right egg is only tested. These rest on
+  Stet's experimental model of a page.
 - **A save replaces an egg just when it's the one that the player saw,** and leaves the other nests
   and the roost alone. Adding a dragon keeps every other dragon and egg. That each control says
   rightly which egg was seen is only tested, and so is reading the saved egg to compare it with.
@@ -161,8 +168,8 @@ These are only tested, besides those named above:
   rules/advice.tests).
 - The page: its controls, Undo, the calendar and forecast, stars, saving, two tabs at once, and
   its fit in windows from 320 pixels across or high.
-- That no earlier egg's answer shows, and that the outlook is announced only when it changes. That's
-  read from the markup, and not with a real screen reader.
+- That no earlier egg's answer or other dragon's day shows, and that the outlook is announced only
+  when it changes. That's read from the markup, and not with a real screen reader.
 - That each nest's cave can be drawn from the map that a screen reader gets. That's read from the
   markup, and hasn't been tried with a real screen reader.
 - The drawings, at a few pixels each, and otherwise by eye. The pixels follow a rolling egg along

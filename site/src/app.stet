@@ -24,6 +24,14 @@ claim before game.discard_egg(_) {
 // Going back loses days only once the player has agreed.
 claim before game.discard_days_from(_, _) { dialog.confirm returned true }
 
+// Trying again replaces an egg only once the player has agreed, unless that egg has had no roll or
+// night, or is the same as the one that takes its place.
+claim before game.replace_egg(_, seen, replacement) {
+  dialog.confirm returned true
+    or (seen.nights.is_empty() and seen.trail.is_empty())
+    or seen == replacement
+}
+
 // Only an egg that's hatched here joins the roost, and so earns stars.
 claim never uses saved.add_to_roost except [game.hatch]
 

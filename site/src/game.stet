@@ -148,6 +148,8 @@ pub fn discard_days_from(day: Int, seen: Egg) {
 pub action try_again(dragon: Hatchling, day: Int) {
   skip if running
 
+  claim never uses saved.add_to_roost
+
   // A nest holds one egg, and the player may be raising another there.
   seen = saved.egg_in(dragon.nest)
   earlier = handling.on_morning(dragon.nest, dragon.egg, day)
@@ -162,6 +164,7 @@ pub action try_again(dragon: Hatchling, day: Int) {
   }
 }
 
+// app.stet claims when this may be called, too.
 pub fn replace_egg(chosen: Nest, seen: Egg, replacement: Egg) {
   @nest = chosen
   @egg = replacement

@@ -103,7 +103,20 @@ pub fn replay(nest: Nest, handling: Str) -> Egg? {
 pub fn on_morning(nest: Nest, egg: Egg, day: Int) -> Egg {
   require 1 <= day <= egg.day()
 
-  replay(nest, mornings(write(egg))[day - 1]) else panic("these moves were allowed before")
+  // Every egg that a player can reach survives saving, as is proved below.
+  claim if survives_saving(nest.new_egg(), egg) {
+    result.nights == egg.nights[..day - 1]
+      and result.earlier_trails == egg.earlier_trails[..day - 1]
+      and result.trail.is_empty()
+  }
+
+  moves = mornings(write(egg))[day - 1]
+  then = replay(nest, moves) else panic("these moves were allowed before")
+  proof if survives_saving(nest.new_egg(), egg) {
+    going_back_keeps_the_past(nest.new_egg(), written(egg), egg, day - 1, moves.bytes)
+  }
+
+  then
 }
 
 spec fn survives_saving(start: Egg, egg: Egg) -> Bool { played_from(start, written(egg)) == egg }

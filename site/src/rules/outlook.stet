@@ -83,3 +83,19 @@ pub fn day_to_go_back_to(history: [Outlook]) -> Int? {
   night = try history.find_where(outlook => outlook.best < 3)
   if night == 0 { none } else { night }
 }
+
+// On the morning of the day that's named, one dragon could still grant all three wishes, and on the
+// next morning none could.
+pub proof fn the_day_named_is_the_turning_point(
+  nest: Nest,
+  mornings: [Egg],
+  history: [Outlook],
+  day: Int,
+) {
+  require history.size <= mornings.size
+  require every i, outlook in history { is_true_of(nest, mornings[i], outlook) }
+  require day_to_go_back_to(history) == day
+
+  claim can_grant(mornings[day - 1], nest.wishes())
+  claim not can_grant(mornings[day], nest.wishes())
+}
