@@ -248,6 +248,11 @@ dialog.popup { width: min(50rem, 100vw - 1rem); max-width: none }
 .help { display: grid; grid-template-columns: repeat(auto-fit, minmax(min(18rem, 100%), 1fr)); gap: 1rem 2rem }
 .help h3 { margin-bottom: 0.25rem }
 
+/* In two columns, the keys stand beside the last two topics, which together are about as tall. */
+@media (width > 54rem) {
+  .help section:last-child { grid-area: 3 / 2 / span 2 }
+}
+
 /* Under a large cave the wishes share one row, each as wide as its words need. */
 @media (width > 54rem) and (height > 30rem) {
   .wishes ul { flex-wrap: nowrap }
