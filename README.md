@@ -80,7 +80,9 @@ So are all the buttons on a dragon's page.
 
 ## The rules that it keeps
 
-Each of these is proved, up to where it says that the proof stops.
+Each of these is proved, apart from what it calls only tested. They share one gap: it's only tested
+that each control acts on the right egg, dragon and day, and that the page shows and saves the
+result. So the proofs don't rule out a press that makes a move you didn't mean.
 
 - **An organ is shaped only by the heat on its side during its own growth days.** Its heat is
   exactly that sum, and its grade follows from the figures above. A night adds the tile's heat
@@ -90,7 +92,8 @@ Each of these is proved, up to where it says that the proof stops.
 - **Rolling back along the same path restores the egg's orientation** and its place, however long
   the path is, and wherever nights fall on the way out or back. No rock or lava is ever on the way
   back. If no night has passed, it's never refused, and it returns the rolls too. The egg never
-  turns into its mirror image.
+  turns into its mirror image. A click on an earlier tile takes a shortest route, which may not be
+  the way back.
 - **The hatchling flies, glides or walks according to its body.** It flies exactly when its tail got
   some heat and its wings are both enormous, or are both full-grown under horns that aren't
   enormous. It walks exactly when a wing is tiny, or one is small and the other enormous. Otherwise
@@ -109,45 +112,40 @@ Each of these is proved, up to where it says that the proof stops.
 - **An egg's saved moves replay to the same egg.** That holds for a new egg, and every roll and
   night keeps it so. Putting the moves in the browser's storage or a link, and reading them out, are
   only tested.
-- **Undo takes back what its button says.** An egg's moves without the last give an egg that's one
-  night behind it if the last is called a night, and one roll behind if it's called a roll. Putting
-  that word on the button, replaying those moves when it's pressed, and that the day gets its roll
-  back are only tested.
+- **Undo takes back what its button says.** Dropping an egg's last move takes back exactly one night
+  if that move is called a night, and one roll if it's called a roll. That the day gets its roll
+  back is only tested.
 - **An outlook is never wrong.** For an egg as it is in the morning, some way of playing on grants
   exactly the best, and none grants more. A wish is called out of reach just when no way grants it.
   No roll changes what can hatch, and no night adds to it. That's proved of the real rules, for any
-  number of moves. Asking about the right mornings, picking out the night to name, and showing them
-  are only tested.
+  number of moves. Picking out the night that lost a wish is only tested.
 - **The mother is never wrong.** Until hatching day she has a route, the rules allow it, and a
   night's rest at its end leaves the best as it is. On hatching day the best is what the dragon
   grants, so doing as she says each day grants exactly the best. No other route that keeps the best
-  gives more heat tonight. How she breaks ties, her words and marks, and that the page gives her the
-  right egg are only tested.
-- **Going back keeps all that came before that morning,** every night and trail, and none of that
-  day's rolls. That's proved of the moves that are kept. Saving those moves is only tested.
-- **Trying again gives the dragon's own past:** an egg with exactly its rolls and nights from before
-  that morning, and none of that day's. That the button asks for the right dragon and day, and saves
-  that egg in the dragon's nest, is only tested.
+  gives more heat tonight. How she breaks ties, and her words and marks, are only tested.
+- **Going back and trying again keep the past.** An egg that's taken back to a morning has exactly
+  the rolls and nights from before it, and none of that day's.
 - **The day to go back to, or to try again from, still has all three wishes.** One dragon could
-  grant them all that morning, and none could the next. That's proved given each morning's outlook,
-  in order. Gathering those, and that a day is named whenever there is one, are only tested.
+  grant them all that morning, and none could the next. Collecting each morning's outlook in order,
+  and that a day is named whenever there is one, are only tested.
 - **The picture of a rolling egg starts from the right orientation:** the one that the rolls still
   to be shown will turn into the real egg's. Queueing those rolls, and placing and painting the
   shell, are only tested.
-- **Restart and hatching discard an egg only after** the player has agreed, or its dragon has been
-  handed to the roost. Going back discards days only after the player has agreed. Trying again
-  replaces an egg only after that too, unless it has no roll or night, or is the same as the new
-  one. Only hatching adds to the roost, so trying again adds no dragon, and opening a friend's link
-  saves no egg or dragon. Nothing else saves an egg but rolling, resting, Undo and choosing a nest,
-  so asking the mother doesn't. That those four save the right egg is only tested. These rest on
-  Stet's experimental model of a page.
+- **No egg is thrown away without a yes, unless it hatches.** Restart and going back wait for a yes.
+  So does trying again, unless the nest's egg has no roll or night, or is the one that you'd get.
+  Hatching hands a dragon to the roost before it clears the nest. The proof covers the order of
+  those steps, and that an egg is otherwise saved only by a roll, a night, Undo or choosing a nest.
+  It's only tested that no other control, such as asking the mother, sets off one of those four.
+- **Only hatching adds to the roost.** Trying again adds no dragon, and opening a friend's link
+  saves no egg or dragon. This rule and the one before rest on Stet's experimental model of a page.
 - **A save replaces an egg just when it's the one that the player saw,** and leaves the other nests
-  and the roost alone. Adding a dragon keeps every other dragon and egg. That each control says
-  rightly which egg was seen is only tested, and so is reading the saved egg to compare it with.
+  and the roost alone. Adding a dragon keeps every other dragon and egg. Remembering which egg was
+  seen, and reading the saved one to compare it with, are only tested.
 
 None of this says that the browser managed to save. If it couldn't, the page says so and plays on,
-and a reload goes back to the last save that worked. If another tab saves before that page manages
-to, the page saves nothing more until it's reloaded.
+and a reload goes back to the last save that worked. Once you dismiss that notice, saves can go on
+failing without another. If another tab saves in the meantime, this one saves nothing more until
+it's reloaded.
 
 These are checked as the page runs:
 
