@@ -1,5 +1,7 @@
 import test_tabs { BrowserTab, css, wait }
-import ./player { hex_at, on_canvas, open_cave, open_phone, picture, text_of, tile }
+import ./player {
+  await_answer, hex_at, on_canvas, open_cave, open_nest, open_phone, picture, text_of, tile,
+}
 
 with test_tabs
 
@@ -74,4 +76,54 @@ test "a finger drags the egg out and back, and the rolls are returned" {
   tab.finger_move(css(".stage canvas"), home.x, home.y)
   tab.finger_up()
   expect text_of(tab, ".rolls") == "4 rolls left"
+}
+
+type Hand = mouse | finger
+
+// Presses on the first tile, moves through the others, and lets go.
+fn drag(tab: BrowserTab, hand: Hand, tiles: [(Int, Int)]) {
+  for i, (column, row) in tiles {
+    pixel = on_canvas(tab, tile(column, row))
+    if hand == :mouse {
+      tab.point_at(css(".stage canvas"), pixel.x, pixel.y)
+      if i == 0 { tab.pointer_down() }
+    } else if i == 0 {
+      tab.finger_down(css(".stage canvas"), pixel.x, pixel.y)
+    } else {
+      tab.finger_move(css(".stage canvas"), pixel.x, pixel.y)
+    }
+  }
+
+  if hand == :mouse { tab.pointer_up() } else { tab.finger_up() }
+}
+
+// The handling that's saved for a nest's egg.
+fn saved_moves(tab: BrowserTab, nest: Str = "hollow") -> Text {
+  progress = tab.stored(:local, "dragon-egg") else return ""
+  entry = progress.replace(" ", "").cut_text("\"{nest}\":\"").1 else return ""
+  entry.cut('"').0
+}
+
+fn drag_in_narrows(hand: Hand, tiles: [(Int, Int)]) -> BrowserTab {
+  tab = open_nest("narrows", "")
+  tab.click("Set the egg down")
+  drag(tab, hand, [(1, 2), (1, 3), (2, 3), (2, 2), (3, 2)] + tiles)
+  tab
+}
+
+test "a drag that overshoots the fourth roll and comes back keeps its route" {
+  set_time_limit(120s)
+  tab = drag_in_narrows(each(Hand.all), [(4, 2), (3, 2)])
+  expect saved_moves(tab, nest: "narrows") == "SENE"
+  expect picture(tab).ends_with("with its horns underneath.")
+  tab.click("Rest for the night")
+  await_answer()
+  expect text_of(tab, ".outlook") == "3 wishes can still come true."
+}
+
+test "a drag that overshoots and goes home along its trail restores the egg" {
+  set_time_limit(120s)
+  tab = drag_in_narrows(each(Hand.all), [(4, 2), (3, 2), (2, 2), (2, 3), (1, 3), (1, 2)])
+  expect saved_moves(tab, nest: "narrows") == "" and text_of(tab, ".rolls") == "4 rolls left"
+  expect picture(tab).ends_with("column 1, row 2, with its scales underneath.")
 }
