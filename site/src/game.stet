@@ -54,8 +54,9 @@ fn drop_old_question() {
 
 pub fn roll(direction: Direction) { roll_along([direction]) }
 
-pub fn roll_to(goal: Place) {
-  route = @egg.route_to(goal) else {
+// Takes the route that has been found to a tile, or says why there's none.
+pub fn roll_to(goal: Place, found: List<Direction>?) {
+  route = found else {
     @refusal = @egg.obstacle_at(goal) else :out_of_rolls
     return
   }

@@ -4,6 +4,7 @@ import ./art/terrain
 import ./game
 import ./rules/cave { Place }
 import ./rules/pose { Direction }
+import ./rules/steering
 
 var pointed_at: Place? = none
 
@@ -24,15 +25,18 @@ pub fn press(event: PointerEvent) {
   if game.scene == :candling { return game.toggle_candling() }
   if game.scene is :hatched(_) { return game.breathe_fire() }
   @holder = event.id
-  @pointed_at = place_under(event)
-  game.roll_to(place_under(event))
+  place = place_under(event)
+  @pointed_at = place
+  game.roll_to(place, game.egg.route_to(place))
 }
 
 pub fn move(event: PointerEvent) {
   place = place_under(event)
   if @pointed_at == place or (@holder is some(id) and id != event.id) { return }
   @pointed_at = place
-  if @holder is not none and game.scene == :cave { game.roll_to(place) }
+  if @holder is not none and game.scene == :cave {
+    game.roll_to(place, steering.drag_route(game.egg, place))
+  }
 }
 
 pub fn release(event: PointerEvent) {
