@@ -16,6 +16,11 @@ It's written in Stet, whose pages are experimental, and has been tried only in C
 - **Roll** up to four times a day, by clicking, dragging or the arrow keys. Each roll is a quarter
   turn, so the route decides which side lands down. Going back along today's trail returns the
   rolls.
+  - A click takes a shortest route to its tile.
+  - In a drag, pointing at a tile next to the egg means that one roll, allowed or refused as with
+    the arrow keys. If the pointer is further off, the egg catches up without mixing back and
+    forward: it rolls back to a tile on today's trail, and to any other takes the shortest route
+    that takes back no roll. If there's none, it waits.
 - **Rest** (R). A vent warms the underside by its number, lava warms a side that faces it by 1, and
   a geyser gives 3 on alternate nights. With 0 heat an organ is tiny, with 1–3 small, with 4–6
   full-grown, and with more enormous. Scales are white, green, red or gold instead. The forecast
@@ -94,6 +99,10 @@ result. So the proofs don't rule out a press that makes a move you didn't mean.
   back. If no night has passed, it's never refused, and it returns the rolls too. The egg never
   turns into its mirror image. A click on an earlier tile takes a shortest route, which may not be
   the way back.
+- **Dragging back along today's trail, tile by tile, restores the egg** and returns the rolls. A drag
+  to a tile next to the egg makes that one roll, or none if it's refused. The egg goes nowhere but
+  to the pointer, and loses no roll unless that's on today's trail. That it does catch up with a
+  pointer that's further off, and by which route, is only tested.
 - **The hatchling flies, glides or walks according to its body.** It flies exactly when its tail got
   some heat and its wings are both enormous, or are both full-grown under horns that aren't
   enormous. It walks exactly when a wing is tiny, or one is small and the other enormous. Otherwise
@@ -187,7 +196,7 @@ In site/src, rules/ has the rules and art/ has the drawing, and neither has any 
 holds the egg, motion.stet what the picture is in the middle of, foresight.stet the mother's
 answers, and saved.stet what's kept. views/ has the markup.
 
-In rules/, search.stet finds whether some wishes can be granted together, outlook.stet makes an
+In rules/, steering.stet says which rolls pointing at a tile means. search.stet finds whether some wishes can be granted together, outlook.stet makes an
 outlook of that, and guidance.stet picks her route. reach.stet says what they have to mean. It holds
 only definitions and proofs, as do retracing.stet and the files that end in _proofs.
 

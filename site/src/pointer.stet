@@ -11,10 +11,12 @@ var pointed_at: Place? = none
 // The id of the pointer that's dragging the egg. A second finger is ignored.
 var holder: Int? = none
 
-// The rolls that a click would make.
+// The rolls that a click would make. A drag wouldn't make them, so it shows none.
 pub live preview = route_to_pointer() else List<Direction>()
 
-fn route_to_pointer() -> List<Direction>? { game.egg.route_to(try @pointed_at) }
+fn route_to_pointer() -> List<Direction>? {
+  if @holder is none { game.egg.route_to(try @pointed_at) } else { none }
+}
 
 fn place_under(event: PointerEvent) -> Place {
   terrain.place_at(at(event.x, event.y) * (shapes.width / event.width))

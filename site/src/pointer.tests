@@ -121,6 +121,20 @@ test "a drag that overshoots the fourth roll and comes back keeps its route" {
   expect text_of(tab, ".outlook") == "3 wishes can still come true."
 }
 
+test "past the fourth roll, a drag is refused as an arrow key is, and previews no other route" {
+  set_time_limit(120s)
+  tab = open_nest("narrows", "SENE")
+  point_at_tile(tab, 4, 2)
+  wait(500ms)
+  badge = tile(4, 2) + at(-38.0, -16.0)
+  expect hex_at(tab, badge) == "b795ff"
+  point_at_tile(tab, 3, 2)
+  tab.pointer_down()
+  point_at_tile(tab, 4, 2)
+  wait(500ms)
+  expect text_of(tab, ".forecast").starts_with("That's too far") and hex_at(tab, badge) != "b795ff"
+}
+
 test "a drag that overshoots and goes home along its trail restores the egg" {
   set_time_limit(120s)
   tab = drag_in_narrows(each(Hand.all), [(4, 2), (3, 2), (2, 2), (2, 3), (1, 3), (1, 2)])

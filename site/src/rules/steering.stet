@@ -1,7 +1,7 @@
 // Which rolls the player means by pointing at a tile.
 import ./cave { Place }
 import ./egg { Egg }
-import ./pose { Direction, way_back }
+import ./pose { Direction }
 import ./retracing { rolled_along, trying_a_route_costs_nothing }
 
 // The rolls that follow a drag to a tile, or none if the egg stays where it is.
@@ -20,7 +20,24 @@ pub fn drag_route(egg: Egg, pointer: Place) -> List<Direction>? {
       and (is_on_trail(pointer, egg.place, egg.trail) or egg.trail.is_prefix_of(end.trail))
   }
 
-  egg.route_to(pointer)
+  if Direction.all.first_where(way => egg.place.next(way) == pointer) is some(way) {
+    return if egg.refusal(way) is none { [way] } else { none }
+  }
+
+  // The egg catches up by going only back along today's trail, or else only onward from it.
+  if route_back_to(egg, pointer) is some(rolls) { return rolls }
+  onward = egg.routes().filter(route => route.end.trail.starts_with(egg.trail))
+  onward.first_where(route => route.end.place == pointer)?.rolls
+}
+
+fn route_back_to(egg: Egg, goal: Place) -> List<Direction>? {
+  claim if result is some(rolls) {
+    rolled_along(egg, rolls)?.place == goal and is_on_trail(goal, egg.place, egg.trail)
+  }
+
+  if egg.place == goal { return [] }
+  back = (try egg.trail.last()).opposite()
+  [back] + try route_back_to(try egg.rolled(back), goal)
 }
 
 // Whether a trail that ends at `end` passes over a place.
@@ -30,34 +47,12 @@ spec fn is_on_trail(place: Place, end: Place, trail: [Direction]) -> Bool {
   is_on_trail(place, end.next(last.opposite()), trail[..trail.size - 1])
 }
 
-// The egg once the pointer has been dragged along a path, tile by tile.
-spec fn dragged(egg: Egg, pointer: Place, path: [Direction]) -> Egg? {
-  first = path.first() else return egg
-  moved = if drag_route(egg, pointer.next(first)) is some(rolls) {
-    try rolled_along(egg, rolls)
-  } else {
-    egg
-  }
+// Dragging back to the tile that a roll came from gives the egg as it was before that roll. So tile
+// by tile, a drag along today's trail restores the morning's egg, with all its rolls.
+pub proof fn dragging_back_restores(egg: Egg, way: Direction, there: Egg) {
+  require egg.rolled(way) == there
 
-  dragged(moved, pointer.next(first), path[1..])
-}
+  claim drag_route(there, egg.place) is some(rolls) and rolled_along(there, rolls) == egg
 
-proof fn egg_follows_drag(egg: Egg, path: [Direction], there: Egg) {
-  require rolled_along(egg, path) == there
-
-  claim dragged(egg, egg.place, path) == there
-
-  if path.size > 0 and egg.rolled(path[0]) is some(next) {
-    egg_follows_drag(next, path[1..], there)
-  }
-}
-
-// However the egg was rolled today, dragging it back that way restores it, with its rolls.
-pub proof fn dragging_back_restores(egg: Egg, path: [Direction], there: Egg) {
-  require rolled_along(egg, path) == there
-
-  claim dragged(there, there.place, way_back(path)) == egg
-
-  trying_a_route_costs_nothing(egg, path, there)
-  egg_follows_drag(there, way_back(path), egg)
+  trying_a_route_costs_nothing(egg, [way], there)
 }
