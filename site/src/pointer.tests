@@ -141,3 +141,60 @@ test "a drag that overshoots and goes home along its trail restores the egg" {
   expect saved_moves(tab, nest: "narrows") == "" and text_of(tab, ".rolls") == "4 rolls left"
   expect picture(tab).ends_with("column 1, row 2, with its scales underneath.")
 }
+
+fn press_tile(tab: BrowserTab, hand: Hand, column: Int, row: Int) {
+  drag(tab, hand, [(column, row)])
+}
+
+fn asked_after(moves: Str) -> BrowserTab {
+  tab = open_nest("hollow", moves)
+  tab.click("Ask the mother")
+  await_answer()
+  tab
+}
+
+test "a click or tap on the mother's mark takes her route" {
+  set_time_limit(120s)
+  tab = asked_after("E--")
+  press_tile(tab, each(Hand.all), 6, 4)
+  expect saved_moves(tab) == "E--ESE" and text_of(tab, ".rolls") == "1 roll left"
+  expect picture(tab).starts_with("The cave. The egg is in column 6, row 4, with its right wing")
+}
+
+test "a click takes a shortest route if she hasn't been asked, or has marked another tile" {
+  set_time_limit(120s)
+  tab = open_nest("hollow", "E--")
+  press_tile(tab, :mouse, 6, 4)
+  expect saved_moves(tab) == "E--EES"
+  tab.click("Ask the mother")
+  await_answer()
+  press_tile(tab, :mouse, 5, 4)
+  expect saved_moves(tab) == "E--EESW"
+}
+
+test "a click or tap on her mark takes her route when it's on the egg's own tile" {
+  set_time_limit(120s)
+  tab = asked_after("E--EES")
+  expect text_of(tab, ".words") == "Roll north, west, south and east, then rest."
+  press_tile(tab, each(Hand.all), 6, 4)
+  expect saved_moves(tab) == "E--ESE"
+}
+
+test "a drag from the egg follows the pointer, whether it leaves her mark or ends on it" {
+  set_time_limit(120s)
+  (tab, hand) = (asked_after("E--EES"), each(Hand.all))
+  drag(tab, hand, [(6, 4), (6, 3)])
+  expect saved_moves(tab) == "E--EE"
+  drag(tab, hand, [(6, 3), (6, 4)])
+  expect saved_moves(tab) == "E--EES"
+  drag(tab, hand, [(6, 4), (6, 3), (6, 4)])
+  expect saved_moves(tab) == "E--EES"
+}
+
+test "pointing at her mark previews her route" {
+  set_time_limit(120s)
+  tab = asked_after(each("E--", "E--EES"))
+  point_at_tile(tab, 6, 4)
+  wait(500ms)
+  expect hex_at(tab, tile(6, 4) + at(-38.0, -16.0)) == "b795ff"
+}
