@@ -1,6 +1,7 @@
 // Rolling the egg by pointing at a tile, or by dragging it there.
 import ./art/shapes { at }
 import ./art/terrain
+import ./foresight
 import ./game
 import ./rules/cave { Place }
 import ./rules/pose { Direction }
@@ -15,7 +16,11 @@ var holder: Int? = none
 pub live preview = route_to_pointer() else List<Direction>()
 
 fn route_to_pointer() -> List<Direction>? {
-  if @holder is none { game.egg.route_to(try @pointed_at) } else { none }
+  if @holder is none { click_route(try @pointed_at) } else { none }
+}
+
+fn click_route(place: Place) -> List<Direction>? {
+  steering.click_route(game.egg, foresight.advice, place)
 }
 
 fn place_under(event: PointerEvent) -> Place {
@@ -29,7 +34,7 @@ pub fn press(event: PointerEvent) {
   @holder = event.id
   place = place_under(event)
   @pointed_at = place
-  game.roll_to(place, game.egg.route_to(place))
+  game.roll_to(place, click_route(place))
 }
 
 pub fn move(event: PointerEvent) {

@@ -2,6 +2,8 @@ import test_tabs { BrowserTab, css, wait }
 import ./player {
   await_answer, hex_at, on_canvas, open_cave, open_nest, open_phone, picture, text_of, tile,
 }
+import ./rules/futures { mothers_way }
+import ./rules/nests { Nest }
 
 with test_tabs
 
@@ -197,4 +199,30 @@ test "pointing at her mark previews her route" {
   point_at_tile(tab, 6, 4)
   wait(500ms)
   expect hex_at(tab, tile(6, 4) + at(-38.0, -16.0)) == "b795ff"
+}
+
+// The column and row of her mark, as the picture's label gives them.
+fn her_mark(tab: BrowserTab) -> (Int, Int) {
+  label = picture(tab)
+  words = label.cut_text("The mother's route ends in ").1 else panic("she has marked no tile")
+  [column, row] = words.replace(",", "").split(' ').list().filter_map(word => word.to_int()) else {
+    panic("a tile has a column and a row")
+  }
+
+  (column, row)
+}
+
+test "clicking her mark on each day hatches her own dragon, in every nest" {
+  set_time_limit(240s)
+  nest = each(Nest.all)
+  tab = open_nest(nest.name, "")
+  for _ in 1..=10 {
+    tab.press("m")
+    await_answer()
+    (column, row) = her_mark(tab)
+    press_tile(tab, :mouse, column, row)
+    tab.press("r")
+  }
+
+  expect saved_moves(tab, nest: nest.name) == mothers_way(nest)
 }

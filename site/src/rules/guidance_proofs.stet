@@ -6,6 +6,7 @@ import ./egg { ends_at, leads_only_to }
 import ./pose { Direction }
 import ./reach { Play, can_hatch, hatched, is_best, move_adds_no_future, roll_changes_no_future }
 import ./retracing { Move, rolled_along, trying_a_route_costs_nothing }
+import ./steering { click_route }
 
 // This list has no limit on its length.
 spec data Rolls { ways: List<Direction> }
@@ -124,6 +125,16 @@ proof fn best_night_keeps_best(nest: Nest, egg: Egg, routes: [Route], bests: [In
   prove is_best(nest, egg, best)
 
   routes_reach_all(egg, routes)
+}
+
+// Clicking the tile that she marks, and then resting, never lowers the outlook.
+pub proof fn clicking_her_mark_keeps_best(nest: Nest, egg: Egg, found: [Egg], advice: Route) {
+  require every there in found { is_haven(nest, egg, there) }
+  require route_to_nearest(egg, found) == advice
+
+  claim click_route(egg, advice, advice.end.place) is some(rolls)
+    and rolled_along(egg, rolls) is some(there)
+    and keeps_best(nest, egg, there)
 }
 
 // So the havens that are found in the morning are right all day.

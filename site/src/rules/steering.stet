@@ -1,8 +1,15 @@
 // Which rolls the player means by pointing at a tile.
 import ./cave { Place }
-import ./egg { Egg }
+import ./egg { Egg, Route }
 import ./pose { Direction }
 import ./retracing { rolled_along, trying_a_route_costs_nothing }
+
+// The rolls that a click on a tile makes. `advice` is the mother's route, while it shows.
+pub fn click_route(egg: Egg, advice: Route?, tile: Place) -> List<Direction>? {
+  claim if advice is some(hers) and hers.end.place == tile { result == hers.rolls }
+
+  egg.route_to(tile)
+}
 
 // The rolls that follow a drag to a tile, or none if the egg stays where it is.
 pub fn drag_route(egg: Egg, pointer: Place) -> List<Direction>? {
