@@ -16,7 +16,7 @@ It's written in Stet, whose pages are experimental, and has been tried only in C
 - **Roll** up to four times a day, by clicking, dragging or the arrow keys. Each roll is a quarter
   turn, so the route decides which side lands down. Going back along today's trail returns the
   rolls.
-  - A click takes a shortest route to its tile.
+  - A click or tap takes a shortest route to its tile, unless the mother has marked that tile.
   - In a drag, pointing at a tile next to the egg means that one roll, allowed or refused as with
     the arrow keys. If the pointer is further off, the egg catches up without mixing back and
     forward: it rolls back to a tile on today's trail, and to any other takes the shortest route
@@ -58,6 +58,9 @@ rolls can be rolled back, so no roll changes either.
   the one where the organs take the most heat tonight, in all. Ties go to the fewest rolls, counting
   those back, and then by the first roll that differs: north, east, south, west. The cave shows the
   route, and marks its end with the organ that would be underneath.
+  - While her route shows, a click or tap on the marked tile takes it, and pointing there previews
+    it. If that's the egg's own tile, it rolls as you let go. A drag from the egg follows the
+    pointer, and not her.
   - Asking sets down an egg that's held to the lava. It changes no egg, and costs no stars.
   - Her advice is renewed at each roll, and each roll that's undone. It goes when the day or the
     nest changes, or on Restart.
@@ -97,8 +100,8 @@ result. So the proofs don't rule out a press that makes a move you didn't mean.
 - **Rolling back along the same path restores the egg's orientation** and its place, however long
   the path is, and wherever nights fall on the way out or back. No rock or lava is ever on the way
   back. If no night has passed, it's never refused, and it returns the rolls too. The egg never
-  turns into its mirror image. A click on an earlier tile takes a shortest route, which may not be
-  the way back.
+  turns into its mirror image. A click on an earlier tile takes a shortest route, or the mother's,
+  which may not be the way back.
 - **Dragging back along today's trail, tile by tile, restores the egg** and returns the rolls. A drag
   to a tile next to the egg makes that one roll, or none if it's refused. The egg goes nowhere but
   to the pointer, and loses no roll unless that's on today's trail. That it does catch up with a
@@ -132,6 +135,8 @@ result. So the proofs don't rule out a press that makes a move you didn't mean.
   night's rest at its end leaves the best as it is. On hatching day the best is what the dragon
   grants, so doing as she says each day grants exactly the best. No other route that keeps the best
   gives more heat tonight. How she breaks ties, and her words and marks, are only tested.
+- **Clicking the mother's mark and then resting never lowers the outlook,** since the click takes
+  her route. Telling a click from a drag, and handing it the route that shows, are only tested.
 - **Going back and trying again keep the past.** An egg that's taken back to a morning has exactly
   the rolls and nights from before it, and none of that day's.
 - **The day to go back to, or to try again from, still has all three wishes.** One dragon could

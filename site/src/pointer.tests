@@ -193,6 +193,17 @@ test "a drag from the egg follows the pointer, whether it leaves her mark or end
   expect saved_moves(tab) == "E--EES"
 }
 
+test "a press on the egg isn't a click once a key has rolled it away, or held it up" {
+  set_time_limit(120s)
+  (key, moves, scene) = each(("up", "E--EE", "The cave."), ("h", "E--EES", "The egg, held"))
+  tab = asked_after("E--EES")
+  point_at_tile(tab, 6, 4)
+  tab.pointer_down()
+  tab.press(key)
+  tab.pointer_up()
+  expect saved_moves(tab) == moves and picture(tab).starts_with(scene)
+}
+
 test "pointing at her mark previews her route" {
   set_time_limit(120s)
   tab = asked_after(each("E--", "E--EES"))

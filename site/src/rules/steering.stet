@@ -7,8 +7,9 @@ import ./retracing { rolled_along, trying_a_route_costs_nothing }
 // The rolls that a click on a tile makes. `advice` is the mother's route, while it shows.
 pub fn click_route(egg: Egg, advice: Route?, tile: Place) -> List<Direction>? {
   claim if advice is some(hers) and hers.end.place == tile { result == hers.rolls }
+  claim if advice?.end.place != tile { result == egg.route_to(tile) }
 
-  egg.route_to(tile)
+  if advice is some(hers) and hers.end.place == tile { hers.rolls } else { egg.route_to(tile) }
 }
 
 // The rolls that follow a drag to a tile, or none if the egg stays where it is.

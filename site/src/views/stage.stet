@@ -73,7 +73,7 @@ pub view Stage() {
     aria-label={@description}
     on.pointerdown={pointer.press(event)}
     on.pointermove={pointer.move(event)}
-    on.pointerup={pointer.release(event)}
+    on.pointerup={pointer.lift(event)}
     on.pointercancel={pointer.release(event)}
     on.pointerleave={pointer.release(event)}
     on.mount={await animate(element)}
