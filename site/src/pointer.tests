@@ -1,6 +1,8 @@
 import test_tabs { BrowserTab, css, wait }
+import ./art/shapes { Point }
 import ./player {
-  await_answer, hex_at, on_canvas, open_cave, open_nest, open_phone, picture, text_of, tile,
+  await_answer, hex_at, on_canvas, open_cave, open_nest, open_page, open_phone, picture, text_of,
+  tile,
 }
 import ./rules/futures { mothers_way }
 import ./rules/nests { Nest }
@@ -236,4 +238,74 @@ test "clicking her mark on each day hatches her own dragon, in every nest" {
   }
 
   expect saved_moves(tab, nest: nest.name) == mothers_way(nest)
+}
+
+// `spot` is measured from the window's corner, and the target is what's expected to be there.
+fn press_at(tab: BrowserTab, hand: Hand, target: Str, spot: Point) {
+  box = tab.bounding_box(target)
+  if hand == :mouse {
+    tab.point_at(target, spot.x - box.x, spot.y - box.y)
+    tab.pointer_down()
+    tab.pointer_up()
+  } else {
+    tab.finger_down(target, spot.x - box.x, spot.y - box.y)
+    tab.finger_up()
+  }
+}
+
+fn middle_of(tab: BrowserTab, target: Str) -> Point {
+  box = tab.bounding_box(target)
+  at(box.x + box.width / 2.0, box.y + box.height / 2.0)
+}
+
+// The first press is on the target, and the second on the cave that has taken its place.
+fn double_click(tab: BrowserTab, target: Str, gap: Duration) {
+  spot = middle_of(tab, target)
+  press_at(tab, :mouse, target, spot)
+  wait(gap)
+  press_at(tab, :mouse, css(".stage canvas"), spot)
+}
+
+test "a double click on a question's answer gives the egg that one click gives" {
+  set_time_limit(120s)
+  (moves, address, opener, answer, after) = each(
+    ("E--ES", "/", "Restart", "Cancel", "E--ES"),
+    ("E---", "/", "Restart", "Start again", ""),
+    ("E---", "/", "Back to day 3", "Go back", "E--"),
+    ("N-", "/?dragon=E----------hollow", "Try again from day 3", "Replace it", "E--"),
+  )
+
+  tab = open_nest("hollow", moves)
+  tab.resize(1920, 1080)
+  tab.visit(address)
+  await_answer()
+  tab.click(opener)
+  double_click(tab, answer, each(60ms, 140ms, 300ms))
+  expect saved_moves(tab) == after
+}
+
+test "a double click on a nest leaves its egg as it was" {
+  set_time_limit(120s)
+  tab = open_nest("hollow", "E-")
+  tab.click("Nest 1: Warm Hollow")
+  double_click(tab, "Warm Hollow", each(60ms, 140ms, 300ms))
+  expect saved_moves(tab) == "E-"
+}
+
+test "a double click on a held egg only sets it down, and a click a second later rolls it" {
+  set_time_limit(120s)
+  tab = open_nest("hollow", "E--ES")
+  tab.click("Hold to the lava")
+  double_click(tab, css(".stage canvas"), 140ms)
+  expect picture(tab).starts_with("The cave.") and saved_moves(tab) == "E--ES"
+  wait(1s)
+  press_tile(tab, :mouse, 5, 3)
+  expect saved_moves(tab) == "E--E"
+}
+
+test "a double click on the very first screen leaves the egg new" {
+  set_time_limit(120s)
+  tab = open_page()
+  double_click(tab, css(".stage canvas"), 140ms)
+  expect picture(tab).starts_with("The cave.") and tab.is_disabled("Undo")
 }
