@@ -309,3 +309,51 @@ test "a double click on the very first screen leaves the egg new" {
   double_click(tab, css(".stage canvas"), 140ms)
   expect picture(tab).starts_with("The cave.") and tab.is_disabled("Undo")
 }
+
+fn middle_of_tile(tab: BrowserTab, column: Int, row: Int) -> Point {
+  box = tab.bounding_box(css(".stage canvas"))
+  at(box.x, box.y) + on_canvas(tab, tile(column, row))
+}
+
+test "whatever covers the cave, two presses do what one does, and a later one reaches the cave" {
+  set_time_limit(120s)
+  (held_egg, outside_dialog) = (css(".stage canvas"), css("dialog"))
+  (opener, cover) = each(
+    ("Hold to the lava", held_egg),
+    ("How to play", outside_dialog),
+    ("Roost (0)", outside_dialog),
+    ("Nest 1: Warm Hollow", outside_dialog),
+    ("Nest 1: Warm Hollow", "Warm Hollow"),
+    ("Nest 1: Warm Hollow", "Crooked Ledge"),
+    ("Restart", "Cancel"),
+    ("Back to day 3", "Go back"),
+  )
+
+  (tab, hand) = (open_nest("hollow", "E---"), each(Hand.all))
+  tab.resize(1920, 1080)
+  tab.click(opener)
+  wait(600ms)
+  is_button = cover != held_egg and cover != outside_dialog
+  spot = if is_button { middle_of(tab, cover) } else { middle_of_tile(tab, 2, 2) }
+  press_at(tab, hand, cover, spot)
+  wait(450ms)
+  after_one = (picture(tab), saved_moves(tab))
+
+  // No hand comes down on quite the same spot.
+  press_at(tab, hand, css(".stage canvas"), spot + at(24.0, 18.0))
+  expect (picture(tab), saved_moves(tab)) == after_one
+  wait(100ms)
+  press_at(tab, hand, css(".stage canvas"), spot + at(24.0, 18.0))
+  expect (picture(tab), saved_moves(tab)) != after_one
+}
+
+test "quick presses from tile to tile all roll, however close together they are" {
+  set_time_limit(120s)
+  (tab, hand) = (open_cave(), each(Hand.all))
+  edge = middle_of_tile(tab, 4, 3).toward(middle_of_tile(tab, 5, 3), 0.5)
+  for (offset, moves) in [(-4.0, "E"), (4.0, "EE"), (-4.0, "E")] {
+    press_at(tab, hand, css(".stage canvas"), edge + at(offset, 0.0))
+    expect saved_moves(tab) == moves
+    wait(60ms)
+  }
+}
