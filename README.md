@@ -21,6 +21,9 @@ It's written in Stet, whose pages are experimental, and has been tried only in C
     the arrow keys. If the pointer is further off, the egg catches up without mixing back and
     forward: it rolls back to a tile on today's trail, and to any other takes the shortest route
     that takes back no roll. If there's none, it waits.
+  - A double press that closes a dialog or sets the egg down doesn't also roll it. The cave ignores
+    a press that comes within half a second, and 40 pixels, of where a press on anything else was
+    let go. Quick presses that are all on the cave's tiles all count.
 - **Rest** (R). A vent warms the underside by its number, lava warms a side that faces it by 1, and
   a geyser gives 3 on alternate nights. With 0 heat an organ is tiny, with 1–3 small, with 4–6
   full-grown, and with more enormous. Scales are white, green, red or gold instead. The forecast

@@ -4,6 +4,7 @@ import widgets/tooltips { Tooltips }
 import ./foresight
 import ./game
 import ./keys
+import ./pointer
 import ./rules/body { Body }
 import ./saved
 import ./sharing
@@ -53,7 +54,7 @@ claim never uses Storage.set except [saved.keep_egg, saved.add_to_roost, sound.t
 task follow_link { sharing.greet_visitor() }
 
 view Page() {
-  <div class="page dark" on.keydown={keys.press(event)}>
+  <div class="page dark" on.keydown={keys.press(event)} on.pointerup={pointer.note_other_press(event)}>
     <Masthead/>
     <main>
       <div class="stage">

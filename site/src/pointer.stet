@@ -1,5 +1,5 @@
 // Rolling the egg by pointing at a tile, or by dragging it there.
-import ./art/shapes { at }
+import ./art/shapes { Point, at }
 import ./art/terrain
 import ./foresight
 import ./game
@@ -8,23 +8,34 @@ import ./rules/egg { Egg }
 import ./rules/pose { Direction }
 import ./rules/steering
 
+// The halves of a double press are no further apart than this.
+const double_press_ms = 500.0
+const double_press_pixels = 40.0
+
+type Gesture =
+  // A press that isn't yet known to be a click, and the egg that the player saw as they made it.
+  | undecided(place: Place, seen: Egg)
+  | dragging
+  | setting_down
+
+// The pointer that's down on the cave. Any other is ignored.
+data Hold { id: Int, gesture: Gesture }
+
+var hold: Hold? = none
 var pointed_at: Place? = none
 
-// The id of the pointer that's dragging the egg. A second finger is ignored.
-var holder: Int? = none
-
-// A press that isn't yet known to be a click, and the egg that the player saw as they made it.
-data Press { place: Place, seen: Egg }
-
-var undecided: Press? = none
-
-live is_dragging = @holder is not none and @undecided is none
+// Where and when the latest press on anything but the cave was let go.
+var other_press: (Point, F64)? = none
 
 // The rolls that a click would make. A drag wouldn't make them, so it shows none.
 pub live preview = route_to_pointer() else List<Direction>()
 
 fn route_to_pointer() -> List<Direction>? {
-  if @is_dragging { none } else { click_route(try @pointed_at) }
+  if @hold?.gesture is some(:dragging | :setting_down) {
+    none
+  } else {
+    click_route(try @pointed_at)
+  }
 }
 
 fn click_route(place: Place) -> List<Direction>? {
@@ -35,24 +46,42 @@ fn place_under(event: PointerEvent) -> Place {
   terrain.place_at(at(event.x, event.y) * (shapes.width / event.width))
 }
 
-fn is_second_pointer(event: PointerEvent) -> Bool { @holder is some(id) and id != event.id }
+fn is_second_pointer(event: PointerEvent) -> Bool { @hold is some(hold) and hold.id != event.id }
+
+pub fn note_other_press(event: PointerEvent) {
+  @other_press = (at(event.client_x, event.client_y), event.time_stamp)
+}
+
+// The first half may have closed a dialog or set the egg down, and so uncovered the cave.
+fn ends_double_press(event: PointerEvent) -> Bool {
+  (spot, time) = @other_press else return false
+  distance = (at(event.client_x, event.client_y) - spot).length()
+  event.time_stamp - time <= double_press_ms and distance <= double_press_pixels
+}
 
 pub fn press(event: PointerEvent) {
   if event.button != 0 or is_second_pointer(event) { return }
-  if game.scene == :candling { return game.toggle_candling() }
   if game.scene is :hatched(_) { return game.breathe_fire() }
-  @holder = event.id
+  if ends_double_press(event) { return }
+  if game.scene == :candling {
+    @hold = Hold { id: event.id, gesture: :setting_down }
+    return game.toggle_candling()
+  }
+
   place = place_under(event)
   @pointed_at = place
-  @undecided = Press { place, seen: game.egg }
+  @hold = Hold { id: event.id, gesture: :undecided(place, game.egg) }
 
   // A press on the egg may be the start of a drag, which doesn't follow the mother.
   if place != game.egg.place { click() }
 }
 
-// A key or another tab may have changed things since the press, and then it's dropped.
+// Takes an undecided press for a click, from which the pointer may drag on.
 fn click() {
-  Press { place, seen } = @undecided.take() else return
+  some(Hold { id, gesture: :undecided(place, seen) }) = @hold else return
+  @hold = Hold { id, gesture: :dragging }
+
+  // A key or another tab may have changed things since the press.
   if game.scene == :cave and game.egg == seen { game.roll_to(place, click_route(place)) }
 }
 
@@ -60,20 +89,22 @@ pub fn move(event: PointerEvent) {
   place = place_under(event)
   if @pointed_at == place or is_second_pointer(event) { return }
   @pointed_at = place
-  @undecided = none
-  if @holder is not none and game.scene == :cave {
-    game.roll_to(place, steering.drag_route(game.egg, place))
-  }
+  if @hold is none or @hold?.gesture == :setting_down { return }
+  @hold = Hold { id: event.id, gesture: :dragging }
+  if game.scene == :cave { game.roll_to(place, steering.drag_route(game.egg, place)) }
 }
 
 pub fn lift(event: PointerEvent) {
-  if @holder == event.id { click() }
+  // The page is to hear only of presses on other things.
+  event.stop_propagation()
+  if is_second_pointer(event) { return }
+  if @hold?.gesture == :setting_down { note_other_press(event) }
+  click()
   release(event)
 }
 
 pub fn release(event: PointerEvent) {
   if is_second_pointer(event) { return }
-  @holder = none
-  @undecided = none
+  @hold = none
   @pointed_at = none
 }

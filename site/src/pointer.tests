@@ -329,7 +329,7 @@ test "whatever covers the cave, two presses do what one does, and a later one re
     ("Back to day 3", "Go back"),
   )
 
-  (tab, hand) = (open_nest("hollow", "E---"), each(Hand.all))
+  (tab, hand) = (open_nest("hollow", "E---S"), each(Hand.all))
   tab.resize(1920, 1080)
   tab.click(opener)
   wait(600ms)
@@ -340,10 +340,10 @@ test "whatever covers the cave, two presses do what one does, and a later one re
   after_one = (picture(tab), saved_moves(tab))
 
   // No hand comes down on quite the same spot.
-  press_at(tab, hand, css(".stage canvas"), spot + at(24.0, 18.0))
+  press_at(tab, hand, css(".stage canvas"), spot - at(24.0, 18.0))
   expect (picture(tab), saved_moves(tab)) == after_one
   wait(100ms)
-  press_at(tab, hand, css(".stage canvas"), spot + at(24.0, 18.0))
+  press_at(tab, hand, css(".stage canvas"), spot - at(24.0, 18.0))
   expect (picture(tab), saved_moves(tab)) != after_one
 }
 
