@@ -357,3 +357,56 @@ test "quick presses from tile to tile all roll, however close together they are"
     wait(60ms)
   }
 }
+
+fn open_on_phone(moves: Str) -> BrowserTab {
+  tab = open_phone(390, 844)
+  tab.store(:local, "dragon-egg", `{"eggs": {"hollow": "` + moves + `"}}`)
+  tab.reload()
+  tab
+}
+
+fn put_finger(tab: BrowserTab, finger: Int, column: Int, row: Int) {
+  pixel = on_canvas(tab, tile(column, row))
+  tab.finger_down(css(".stage canvas"), pixel.x, pixel.y, finger: finger)
+}
+
+fn slide_finger(tab: BrowserTab, finger: Int, column: Int, row: Int) {
+  pixel = on_canvas(tab, tile(column, row))
+  tab.finger_move(css(".stage canvas"), pixel.x, pixel.y, finger: finger)
+}
+
+test "a pinch leaves the egg as it was, and a tap then rolls it" {
+  set_time_limit(120s)
+  tab = open_on_phone("E--ES")
+  put_finger(tab, 1, 3, 3)
+  put_finger(tab, 2, 5, 3)
+  slide_finger(tab, 1, 2, 3)
+  slide_finger(tab, 2, 6, 3)
+  for finger in [1, 2] { tab.finger_up(finger: finger) }
+  expect saved_moves(tab) == "E--ES"
+  if each(true, false) { tab.reload() }
+  expect picture(tab).contains("column 5, row 4,")
+  press_tile(tab, :finger, 5, 3)
+  expect saved_moves(tab) == "E--E"
+}
+
+test "a second finger later in a drag is ignored" {
+  set_time_limit(120s)
+  tab = open_on_phone("E--ES")
+  put_finger(tab, 1, 5, 4)
+  slide_finger(tab, 1, 6, 4)
+  put_finger(tab, 2, 4, 3)
+  slide_finger(tab, 2, 3, 3)
+  tab.finger_up(finger: 2)
+  expect saved_moves(tab) == "E--ESE"
+  slide_finger(tab, 1, 6, 3)
+  tab.finger_up()
+  expect saved_moves(tab) == "E--ESEN"
+}
+
+test "a finger that comes down on another tile brings the egg there, and drags it on" {
+  set_time_limit(120s)
+  tab = open_on_phone("E--")
+  drag(tab, :finger, [(5, 4), (4, 4)])
+  expect saved_moves(tab) == "E--ESW"
+}
