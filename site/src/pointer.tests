@@ -410,3 +410,53 @@ test "a finger that comes down on another tile brings the egg there, and drags i
   drag(tab, :finger, [(5, 4), (4, 4)])
   expect saved_moves(tab) == "E--ESW"
 }
+
+type Landing = on_her_mark | on_another_tile | off_the_cave
+
+fn land(tab: BrowserTab, finger: Int, landing: Landing) {
+  match landing {
+    :on_her_mark => put_finger(tab, finger, 6, 4)
+    :on_another_tile => put_finger(tab, finger, 3 + finger, 3)
+    :off_the_cave => tab.finger_down(css("h1"), 40.0 * F64(finger), 10.0, finger: finger)
+  }
+}
+
+test "wherever two fingers land together, and whichever lifts first, the egg stays as it was" {
+  set_time_limit(240s)
+  tab = open_on_phone(each("E--", "E--EES"))
+  tab.press("m")
+  await_answer()
+  before = (picture(tab), saved_moves(tab))
+  for first in Landing.all {
+    for second in Landing.all {
+      for (lifted, left) in [(1, 2), (2, 1)] {
+        land(tab, 1, first)
+        land(tab, 2, second)
+        tab.finger_up(finger: lifted)
+
+        // It's still a pinch while either finger is down.
+        land(tab, lifted, :on_another_tile)
+        for finger in [left, lifted] { tab.finger_up(finger: finger) }
+        expect (first, second, (picture(tab), saved_moves(tab))) == (first, second, before)
+      }
+    }
+  }
+
+  press_tile(tab, :finger, 6, 4)
+  expect saved_moves(tab) == "E--ESE"
+}
+
+test "a pinch on a held egg, or a touch that's interrupted, rolls nothing" {
+  set_time_limit(120s)
+  tab = open_on_phone("E--ES")
+  tab.press("h")
+  put_finger(tab, 1, 3, 3)
+  wait(1s)
+  put_finger(tab, 2, 5, 3)
+  for finger in [1, 2] { tab.finger_up(finger: finger) }
+  expect saved_moves(tab) == "E--ES" and picture(tab).starts_with("The cave.")
+  wait(1s)
+  put_finger(tab, 1, 5, 3)
+  tab.cancel_touch()
+  expect saved_moves(tab) == "E--ES"
+}
