@@ -24,6 +24,9 @@ It's written in Stet, whose pages are experimental, and has been tried only in C
   - A double press that closes a dialog or sets the egg down doesn't also roll it. The cave ignores
     a press that comes within half a second, and 40 pixels, of where a press on anything else was
     let go. Quick presses that are all on the cave's tiles all count.
+  - A pinch rolls nothing, and the cave doesn't zoom. A finger moves the egg only once it lifts or
+    leaves its tile. If another lands before that, or is already down, even off the cave, neither
+    moves it. A second finger later in a drag is ignored.
 - **Rest** (R). A vent warms the underside by its number, lava warms a side that faces it by 1, and
   a geyser gives 3 on alternate nights. With 0 heat an organ is tiny, with 1–3 small, with 4–6
   full-grown, and with more enormous. Scales are white, green, red or gold instead. The forecast

@@ -54,7 +54,11 @@ claim never uses Storage.set except [saved.keep_egg, saved.add_to_roost, sound.t
 task follow_link { sharing.greet_visitor() }
 
 view Page() {
-  <div class="page dark" on.keydown={keys.press(event)} on.pointerup={pointer.note_other_press(event)}>
+  <div
+    class="page dark"
+    on.keydown={keys.press(event)}
+    on.pointerup={pointer.note_other_press(event)}
+  >
     <Masthead/>
     <main>
       <div class="stage">

@@ -24,6 +24,9 @@ data Hold { id: Int, gesture: Gesture }
 var hold: Hold? = none
 var pointed_at: Place? = none
 
+// Whether the latest press was by a finger that found another already down.
+var is_extra_finger = false
+
 // Where and when the latest press on anything but the cave was let go.
 var other_press: (Point, F64)? = none
 
@@ -59,10 +62,18 @@ fn ends_double_press(event: PointerEvent) -> Bool {
   event.time_stamp - time <= double_press_ms and distance <= double_press_pixels
 }
 
+// This hears of each press before the cave does, wherever in the window it lands.
+pub fn note_landing(is_alone: Bool) {
+  @is_extra_finger = not is_alone
+
+  // Two fingers together are a pinch, and not a tap or a drag.
+  if @is_extra_finger and @hold?.gesture is some(:undecided(_, _)) { let_go() }
+}
+
 pub fn press(event: PointerEvent) {
   if event.button != 0 or is_second_pointer(event) { return }
   if game.scene is :hatched(_) { return game.breathe_fire() }
-  if ends_double_press(event) { return }
+  if @is_extra_finger or ends_double_press(event) { return }
   if game.scene == :candling {
     @hold = Hold { id: event.id, gesture: :setting_down }
     return game.toggle_candling()
@@ -72,8 +83,9 @@ pub fn press(event: PointerEvent) {
   @pointed_at = place
   @hold = Hold { id: event.id, gesture: :undecided(place, game.egg) }
 
-  // A press on the egg may be the start of a drag, which doesn't follow the mother.
-  if place != game.egg.place { click() }
+  // A finger may be the start of a pinch. A press on the egg may be the start of a drag, which
+  // doesn't follow the mother.
+  if not event.touch and place != game.egg.place { click() }
 }
 
 // Takes an undecided press for a click, from which the pointer may drag on.
@@ -86,10 +98,13 @@ fn click() {
 }
 
 pub fn move(event: PointerEvent) {
+  if is_second_pointer(event) or (event.touch and @hold is none) { return }
   place = place_under(event)
-  if @pointed_at == place or is_second_pointer(event) { return }
+  if @pointed_at == place { return }
   @pointed_at = place
-  if @hold is none or @hold?.gesture == :setting_down { return }
+  gesture = @hold?.gesture else return
+  if gesture == :setting_down { return }
+  if gesture is :undecided(pressed, seen) and pressed != seen.place { click() }
   @hold = Hold { id: event.id, gesture: :dragging }
   if game.scene == :cave { game.roll_to(place, steering.drag_route(game.egg, place)) }
 }
@@ -100,11 +115,14 @@ pub fn lift(event: PointerEvent) {
   if is_second_pointer(event) { return }
   if @hold?.gesture == :setting_down { note_other_press(event) }
   click()
-  release(event)
+  let_go()
 }
 
 pub fn release(event: PointerEvent) {
-  if is_second_pointer(event) { return }
+  if not is_second_pointer(event) { let_go() }
+}
+
+fn let_go() {
   @hold = none
   @pointed_at = none
 }

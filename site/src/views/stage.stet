@@ -76,6 +76,9 @@ pub view Stage() {
     on.pointerup={pointer.lift(event)}
     on.pointercancel={pointer.release(event)}
     on.pointerleave={pointer.release(event)}
-    on.mount={await animate(element)}
+    on.mount={
+      window.on_pointerdown(landing => pointer.note_landing(landing.is_primary), capture: true)
+      await animate(element)
+    }
   ></canvas>
 }
