@@ -1,5 +1,5 @@
-import test_tabs { BrowserTab }
-import ./player { open_page, open_with_egg, open_with_progress, picture, text_of }
+import test_tabs { BrowserTab, css }
+import ./player { await_answer, open_page, open_with_egg, open_with_progress, picture, text_of }
 import ./rules/futures { mothers_way }
 import ./rules/nests { Nest }
 
@@ -55,4 +55,30 @@ test "with a star in the dragon's nest, Next nest leads to the one after that" {
   tab.visit("/?dragon=SENE----------geysers")
   tab.click("Next nest")
   expect nest_named(tab) == "Nest 6: The Caldera"
+}
+
+fn expect_page_of(tab: BrowserTab, nest: Nest, has_star: Bool) {
+  before = tab.stored(:local, "dragon-egg")
+  await_answer()
+  expect nest_named(tab) == "Nest {Int(nest) + 1}: {nest.title}"
+  expect tab.is_visible("Next nest") == (has_star and nest != :caldera)
+  expect tab.stored(:local, "dragon-egg") == before
+  if tab.is_visible("Next nest") {
+    tab.click("Next nest")
+    expect nest_named(tab).starts_with("Nest {Int(nest) + 2}:")
+  }
+}
+
+test "any nest's dragon, from a link or the roost, goes by that nest and its stars alone" {
+  set_time_limit(120s)
+  nest = each(Nest.all)
+  tab = open_with_stars(Nest.all.filter(other => other != nest))
+  tab.visit("/?dragon={mothers_way(nest)}{nest.name}")
+  expect_page_of(tab, nest, false)
+  tab.close()
+
+  from_roost = open_with_stars([nest])
+  from_roost.click("Roost (1)")
+  from_roost.click(css(".gallery button"))
+  expect_page_of(from_roost, nest, true)
 }
