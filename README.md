@@ -41,6 +41,8 @@ The number of the vent or blowing geyser under the egg is shown beside it.
 
 Each of the six nests has three wishes to grant. The browser keeps each nest's egg, and a roost of
 your dragons, in which the same handling counts once. A copied link shows a dragon to a friend.
+While any dragon shows, the top names that dragon's nest. "Next nest" leads to the one after it, and
+is offered just when there is one, and you have a star in the dragon's nest.
 If another tab has changed an egg since you saw it, your move or Restart is dropped, with a notice.
 A screen reader finds a "Map of the cave" after the picture, with the column and row of every vent,
 geyser, lava tile and rock. It's there to be read at will, and no move has it read out again.
@@ -184,6 +186,8 @@ These are only tested, besides those named above:
 - That the help and each nest's advice agree with the rules. The tests try out what each sentence
   says, and compare every word, so they fail if either changes alone (views/help.tests and
   rules/advice.tests).
+- That a double press or a pinch moves nothing, and so that Cancel leaves the egg as it was with one
+  press or two (pointer.tests). Fingers are Chromium's simulated ones, and not a real phone's.
 - The page: its controls, Undo, the calendar and forecast, stars, saving, two tabs at once, and
   its fit in windows from 320 pixels across or high.
 - That no earlier egg's answer or other dragon's day shows, and that the outlook is announced only
@@ -205,9 +209,10 @@ or walk. Nobody has listened to the sounds.
 
 In site/src, rules/ has the rules and art/ has the drawing, and neither has any state. game.stet
 holds the egg, motion.stet what the picture is in the middle of, foresight.stet the mother's
-answers, and saved.stet what's kept. views/ has the markup.
+answers, and saved.stet what's kept. views/ has the markup. pointer.stet tells a click from a drag,
+a pinch or a double press, and rules/steering.stet says which rolls a click or a drag means.
 
-In rules/, steering.stet says which rolls pointing at a tile means. search.stet finds whether some wishes can be granted together, outlook.stet makes an
+In rules/, search.stet finds whether some wishes can be granted together, outlook.stet makes an
 outlook of that, and guidance.stet picks her route. reach.stet says what they have to mean. It holds
 only definitions and proofs, as do retracing.stet and the files that end in _proofs.
 

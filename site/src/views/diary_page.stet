@@ -22,7 +22,7 @@ pub view DiaryPage(dragon: Hatchling) {
         <Icon name={icons.egg}/>
         if game.is_untouched { "Raise an egg" } else { "Back to my egg" }
       </button>
-      if Nest.all.get(Int(game.nest) + 1) is some(next) and saved.stars(game.nest) > 0 {
+      if Nest.all.get(Int(dragon.nest) + 1) is some(next) and saved.stars(dragon.nest) > 0 {
         <button class="primary" on.click={game.visit(next)}>
           "Next nest"<Icon name={icons.arrow_right}/>
         </button>
