@@ -111,9 +111,9 @@ result. So the proofs don't rule out a press that makes a move you didn't mean.
   turns into its mirror image. A click on an earlier tile takes a shortest route, or the mother's,
   which may not be the way back.
 - **Dragging back along today's trail, tile by tile, restores the egg** and returns the rolls. A drag
-  to a tile next to the egg makes that one roll, or none if it's refused. The egg goes nowhere but
-  to the pointer, and loses no roll unless that's on today's trail. That it does catch up with a
-  pointer that's further off, and by which route, is only tested.
+  to a tile next to the egg makes that one roll, or none if it's refused. If the egg moves, it ends
+  under the pointer, and loses no roll unless that's on today's trail. Finding the tile under the
+  pointer is only tested, and so is that the egg does catch up from further off, and by which route.
 - **The hatchling flies, glides or walks according to its body.** It flies exactly when its tail got
   some heat and its wings are both enormous, or are both full-grown under horns that aren't
   enormous. It walks exactly when a wing is tiny, or one is small and the other enormous. Otherwise

@@ -16,6 +16,7 @@ type Gesture =
   // A press that isn't yet known to be a click, and the egg that the player saw as they made it.
   | undecided(place: Place, seen: Egg)
   | dragging
+  // The press that set a held egg down, which does nothing more.
   | setting_down
 
 // The pointer that's down on the cave. Any other is ignored.
@@ -34,11 +35,8 @@ var other_press: (Point, F64)? = none
 pub live preview = route_to_pointer() else List<Direction>()
 
 fn route_to_pointer() -> List<Direction>? {
-  if @hold?.gesture is some(:dragging | :setting_down) {
-    none
-  } else {
-    click_route(try @pointed_at)
-  }
+  if @hold?.gesture is some(:dragging | :setting_down) { return none }
+  click_route(try @pointed_at)
 }
 
 fn click_route(place: Place) -> List<Direction>? {
@@ -104,6 +102,8 @@ pub fn move(event: PointerEvent) {
   @pointed_at = place
   gesture = @hold?.gesture else return
   if gesture == :setting_down { return }
+
+  // A finger that came down on another tile brings the egg there first, as the mouse would have.
   if gesture is :undecided(pressed, seen) and pressed != seen.place { click() }
   @hold = Hold { id: event.id, gesture: :dragging }
   if game.scene == :cave { game.roll_to(place, steering.drag_route(game.egg, place)) }
