@@ -2,7 +2,7 @@ import test_tabs { BrowserTab, TestColor, css, wait }
 import ./art/emblems
 import ./art/shapes { Color, at }
 import ./player {
-  color_at, hex_at, open_cave, open_with_egg, open_with_progress, picture, play, text_of, tile,
+  Save, color_at, hex_at, open_cave, open_with_egg, open_with_save, picture, play, text_of, tile,
 }
 import ./rules/organs { Organ }
 
@@ -94,7 +94,7 @@ test "the forecast tells cold, wasted heat and growth apart" {
 
 test "the forecast says when the geyser underneath will sleep" {
   set_time_limit(120s)
-  tab = open_with_progress(`{"nest": "geysers", "eggs": {"geysers": "SENE"}}`)
+  tab = open_with_save(Save(nest: "geysers", eggs: [("geysers", "SENE")]))
   expect text_of(tab, ".forecast") == "Tonight: 3 heat for the horns."
   play(tab, "-")
   expect text_of(tab, ".forecast")

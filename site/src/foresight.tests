@@ -1,5 +1,8 @@
 import test_tabs { BrowserTab, css }
-import ./player { await_answer, open_nest, open_page, open_with_progress, picture, play, text_of }
+import ./player {
+  Save, await_answer, open_nest, open_page, open_with_save, picture, play, read_save, saved_moves,
+  text_of,
+}
 
 with test_tabs
 
@@ -117,12 +120,12 @@ test "a link's dragon tells when it missed each wish, and nothing is saved" {
   set_time_limit(120s)
   tab = open_page(address: "/?dragon={igder}")
   expect_igders_page(tab)
-  expect tab.stored(:local, "dragon-egg") is none
+  expect read_save(tab) is none
 }
 
 test "so does a dragon from the roost, and the player's own egg then has its own outlook" {
   set_time_limit(120s)
-  tab = open_with_progress(`{"eggs": {"hollow": "E---"}, "roost": ["` + igder + `"]}`)
+  tab = open_with_save(Save(eggs: [("hollow", "E---")], roost: [igder]))
   tab.click("Roost (1)")
   tab.click(css(".gallery button"))
   expect_igders_page(tab)
@@ -162,7 +165,7 @@ test "the way back is to the last morning with all three wishes, and only once t
 
 fn expect_third_morning(tab: BrowserTab) {
   await_answer()
-  expect (tab.stored(:local, "dragon-egg") else "").contains(`"hollow":"E--"`)
+  expect saved_moves(tab) == "E--"
   expect text_of(tab, ".panel > header > *") == "Day 3 of 10 | 4 rolls left"
   expect tab.texts(css(".total"))[0] == "6 full-grown"
   expect text_of(tab, ".outlook") == "3 wishes can still come true." and dimmed(tab) == ""
@@ -172,11 +175,11 @@ fn expect_third_morning(tab: BrowserTab) {
 test "going back asks first, and leaves the egg as it was that morning" {
   set_time_limit(120s)
   tab = open_nest("hollow", "E------N")
-  before = (tab.screen(), tab.stored(:local, "dragon-egg"))
+  before = (tab.screen(), read_save(tab))
   tab.click("Back to day 3")
   expect tab.is_visible("Go back to day 3?")
   tab.click("Cancel")
-  expect (tab.screen(), tab.stored(:local, "dragon-egg")) == before
+  expect (tab.screen(), read_save(tab)) == before
 
   tab.click("Back to day 3")
   tab.click("Go back")
@@ -189,13 +192,11 @@ test "going back asks first, and leaves the egg as it was that morning" {
 
 test "going back drops that day's rolls too, and leaves other eggs and the roost alone" {
   set_time_limit(120s)
-  others = `"ledge":"SE-"},"roost":["` + igder + `"]`
-  tab = open_with_progress(`{"eggs":{"hollow":"E--N-S-",` + others + "}")
+  tab = open_with_save(Save(eggs: [("hollow", "E--N-S-"), ("ledge", "SE-")], roost: [igder]))
   await_answer()
   tab.click("Back to day 4")
   tab.click("Go back")
-  expect tab.stored(:local, "dragon-egg")
-    == `{"nest":"hollow","eggs":{"hollow":"E--N-",` + others + "}"
+  expect read_save(tab) == Save(eggs: [("hollow", "E--N-"), ("ledge", "SE-")], roost: [igder])
 }
 
 test "a yes to going back isn't taken for an egg that another tab has changed since" {

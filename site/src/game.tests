@@ -1,21 +1,15 @@
 // Trying again from a dragon's page.
 import test_tabs { BrowserTab, css }
-import ./player { await_answer, open_nest, open_page, open_with_progress, picture, play, text_of }
+import ./player {
+  Save, await_answer, open_nest, open_page, open_with_save, picture, play, read_save, text_of,
+  write_save,
+}
 
 with test_tabs
 
 const lopsided = "E----------hollow"
 const horned = "SENE----------geysers"
 const perfect = "E--ESE--WNES--WNW-EES--N-hollow"
-
-// What's saved, as the page writes it.
-fn progress(nest: Str, eggs: [(Str, Str)], roost: [Str]) -> Text {
-  entries = eggs.map(((name, moves)) => "\"{name}\":\"{moves}\"").join(",")
-  codes = roost.map(code => "\"{code}\"").join(",")
-  "\{\"nest\":\"{nest}\",\"eggs\":\{{entries}},\"roost\":[{codes}]}"
-}
-
-fn stored(tab: BrowserTab) -> Text? { tab.stored(:local, "dragon-egg") }
 
 fn offer(tab: BrowserTab) -> Text { text_of(tab, ".farewell .again") }
 
@@ -52,7 +46,7 @@ fn meet_newest(tab: BrowserTab) {
 
 fn expect_third_morning(tab: BrowserTab) {
   await_answer()
-  expect stored(tab) == progress("hollow", [("hollow", "E--")], [lopsided])
+  expect read_save(tab) == Save(eggs: [("hollow", "E--")], roost: [lopsided])
   expect picture(tab).starts_with("The cave. The egg is in column 4, row 3,")
   expect day_and_rolls(tab) == "Day 3 of 10 | 4 rolls left" and warmed(tab) == ["Left wing 6"]
   expect text_of(tab, ".outlook") == "3 wishes can still come true."
@@ -101,28 +95,30 @@ test "the same handling again gives the same dragon, which counts once" {
   tab.click("Try again from day 3")
   play(tab, "--------")
   tab.click("Hatch the egg")
-  expect picture(tab) == dragon and stored(tab) == progress("hollow", [("hollow", "")], [lopsided])
+  expect picture(tab) == dragon
+    and read_save(tab) == Save(eggs: [("hollow", "")], roost: [lopsided])
 }
 
 test "a dragon from the roost is tried again in its own nest, and other eggs are left alone" {
   set_time_limit(120s)
-  tab = open_with_progress(progress("hollow", [("hollow", "E-")], [horned]))
+  tab = open_with_save(Save(eggs: [("hollow", "E-")], roost: [horned]))
   meet_newest(tab)
   tab.click("Try again from day 2")
   expect tab.is_visible("Nest 5: Geyser Field") and tab.is_visible("Day 2 of 10")
   expect picture(tab).contains("column 6, row 3,") and warmed(tab) == ["Horns 3"]
-  expect stored(tab) == progress("geysers", [("hollow", "E-"), ("geysers", "SENE-")], [horned])
+  expect read_save(tab)
+    == Save(nest: "geysers", eggs: [("hollow", "E-"), ("geysers", "SENE-")], roost: [horned])
 }
 
 test "a friend's dragon can be tried again, and earns nothing until the egg hatches here" {
   set_time_limit(120s)
   tab = follow_link("ESWS-E-ESEN-EENN-------ledge")
-  expect offer(tab) == "Try again from day 6" and stored(tab) is none
+  expect offer(tab) == "Try again from day 6" and read_save(tab) is none
   tab.click("Try again from day 6")
   expect tab.is_visible("Nest 2: Crooked Ledge") and tab.is_visible("Day 6 of 10")
   expect picture(tab).contains("column 6, row 2,")
   expect warmed(tab) == ["Fire gland 2", "Left wing 8"]
-  expect stored(tab) == progress("ledge", [("ledge", "ESWS-E-ESEN-EENN--")], [])
+  expect read_save(tab) == Save(nest: "ledge", eggs: [("ledge", "ESWS-E-ESEN-EENN--")])
   tab.click("Nest 2: Crooked Ledge")
   expect tab.is_visible("Roost (0)") and tab.count(css("dialog .earned")) == 0
 
@@ -145,7 +141,7 @@ test "from day 1 it's a new egg, held to the lava" {
 
 test "no dragon's page shows another's day, even for a moment" {
   set_time_limit(120s)
-  tab = open_with_progress(progress("hollow", [("hollow", "E--N-S-")], [perfect, horned, lopsided]))
+  tab = open_with_save(Save(eggs: [("hollow", "E--N-S-")], roost: [perfect, horned, lopsided]))
   await_answer()
   for (position, label) in [(1, "Try again from day 3"), (2, "Try again from day 2"), (3, "")] {
     tab.click("Roost (3)")
@@ -158,7 +154,7 @@ test "no dragon's page shows another's day, even for a moment" {
 
 test "the mother waits to be asked, even if she'd been asked on that day in that nest" {
   set_time_limit(120s)
-  tab = open_with_progress(progress("hollow", [("hollow", "E--")], [lopsided]))
+  tab = open_with_save(Save(eggs: [("hollow", "E--")], roost: [lopsided]))
   tab.click("Ask the mother")
   await_answer()
   expect text_of(tab, ".words") == "Roll east, south and east, then rest."
@@ -175,13 +171,13 @@ test "an egg that's being raised in the dragon's nest is replaced only after a y
   (showing, moves) =
     each(("hollow", "N"), ("hollow", "E--N"), ("ledge", "E-"), ("ledge", "E--NN--SEE------"))
 
-  tab = open_with_progress(progress(showing, [("hollow", moves)], [lopsided]))
+  tab = open_with_save(Save(nest: showing, eggs: [("hollow", moves)], roost: [lopsided]))
   meet_newest(tab)
-  before = (tab.screen(), stored(tab))
+  before = (tab.screen(), read_save(tab))
   tab.click("Try again from day 3")
   expect tab.is_visible("Replace your egg in Warm Hollow?")
   tab.click("Cancel")
-  expect (tab.screen(), stored(tab)) == before
+  expect (tab.screen(), read_save(tab)) == before
 
   tab.click("Try again from day 3")
   tab.click("Replace it")
@@ -194,7 +190,7 @@ fn expect_other_tabs_egg(tab: BrowserTab, moves: Str) {
   expect tab.screen().contains("had changed in another tab")
   expect picture(tab).starts_with("The cave.") and tab.is_visible("Nest 1: Warm Hollow")
   tab.click("Roll west")
-  expect stored(tab) == progress("hollow", [("hollow", "{moves}W")], [])
+  expect read_save(tab) == Save(eggs: [("hollow", "{moves}W")])
 }
 
 test "a yes isn't taken for an egg that another tab has changed since" {
@@ -211,7 +207,7 @@ test "a tab that missed a save doesn't take the dragon's nest for empty" {
   (code, label) =
     each((lopsided, "Try again from day 3"), ("----------hollow", "Try again from day 2"))
   tab = follow_link(code)
-  tab.store(:local, "dragon-egg", progress("hollow", [("hollow", "N-")], []), is_heard: false)
+  write_save(tab, Save(eggs: [("hollow", "N-")]), is_heard: false)
   tab.click(label)
   expect_other_tabs_egg(tab, "N-")
 }

@@ -1,6 +1,35 @@
 // What the page tests share: a player who can open the page, move the egg and look at the canvas.
+import json { Json }
 import test_tabs { BrowserTab, TestColor, css, open_blank_tab, wait }
 import ./art/shapes { Point, at }
+
+pub const save_key = "dragon-egg"
+
+// What the browser keeps. This isn't saved.stet's own type, so that a change there can't go unseen.
+pub data Save { nest: Text, eggs: Map<Text, Text>, roost: List<Text> }
+
+Save is Json
+
+// Each egg is a nest's name and a handling, and each dragon is its code, from the oldest.
+pub fn Save.new(nest: Str = "hollow", eggs: [(Text, Text)] = [], roost: [Text] = []) -> Save {
+  Save { nest, eggs: Map.of(eggs, egg => egg), roost }
+}
+
+// An open page takes this for another tab's save, unless it isn't to hear of it.
+pub fn write_save(tab: BrowserTab, save: Save, is_heard: Bool = true) {
+  tab.store(:local, save_key, json.encode(save), is_heard: is_heard)
+}
+
+pub fn read_save(tab: BrowserTab) -> Save? {
+  text = try tab.stored(:local, save_key)
+  save = json.try_decode<Save>(text) else panic("the save can't be read: {text}")
+  expect json.encode(save) == text
+  save
+}
+
+pub fn saved_moves(tab: BrowserTab, nest: Str = "hollow") -> Text? {
+  (try read_save(tab)).eggs.get(nest)
+}
 
 pub fn open_page(address: Str = "/") -> BrowserTab {
   tab = open_blank_tab()
@@ -16,13 +45,11 @@ pub fn open_cave() -> BrowserTab {
 }
 
 // Opens the page with an egg in the first nest that has already had these moves.
-pub fn open_with_egg(moves: Str) -> BrowserTab {
-  open_with_progress(`{"eggs": {"hollow": "` + moves + `"}}`)
-}
+pub fn open_with_egg(moves: Str) -> BrowserTab { open_with_save(Save(eggs: [("hollow", moves)])) }
 
 // Opens the page in this nest, and waits for the mother to look ahead.
 pub fn open_nest(name: Str, moves: Str) -> BrowserTab {
-  tab = open_with_progress(`{"nest": "` + name + `", "eggs": {"` + name + `": "` + moves + `"}}`)
+  tab = open_with_save(Save(nest: name, eggs: [(name, moves)]))
   await_answer()
   tab
 }
@@ -30,19 +57,20 @@ pub fn open_nest(name: Str, moves: Str) -> BrowserTab {
 // In a test, a worker's job takes 10 ms.
 pub fn await_answer() { wait(50ms) }
 
-pub fn open_with_progress(saved_json: Str) -> BrowserTab {
+pub fn open_with_save(save: Save) -> BrowserTab {
   tab = open_blank_tab()
   tab.set_frame_rate(4)
-  tab.store(:local, "dragon-egg", saved_json)
+  write_save(tab, save)
   tab.visit("/")
   tab
 }
 
-pub fn open_phone(width: Int, height: Int) -> BrowserTab {
+pub fn open_phone(width: Int, height: Int, save: Save? = none) -> BrowserTab {
   tab = open_blank_tab()
   tab.set_frame_rate(4)
   tab.add_touch_screen()
   tab.resize(width, height)
+  if save is some(kept) { write_save(tab, kept) }
   tab.visit("/")
   tab
 }

@@ -1,8 +1,8 @@
 import test_tabs { BrowserTab, css, wait }
 import ./art/shapes { Point }
 import ./player {
-  await_answer, hex_at, on_canvas, open_cave, open_nest, open_page, open_phone, picture, text_of,
-  tile,
+  Save, await_answer, hex_at, on_canvas, open_cave, open_nest, open_page, open_phone, picture,
+  saved_moves, text_of, tile,
 }
 import ./rules/futures { mothers_way }
 import ./rules/nests { Nest }
@@ -99,13 +99,6 @@ fn drag(tab: BrowserTab, hand: Hand, tiles: [(Int, Int)]) {
   }
 
   if hand == :mouse { tab.pointer_up() } else { tab.finger_up() }
-}
-
-// The handling that's saved for a nest's egg.
-fn saved_moves(tab: BrowserTab, nest: Str = "hollow") -> Text {
-  progress = tab.stored(:local, "dragon-egg") else return ""
-  entry = progress.replace(" ", "").cut_text("\"{nest}\":\"").1 else return ""
-  entry.cut('"').0
 }
 
 fn drag_in_narrows(hand: Hand, tiles: [(Int, Int)]) -> BrowserTab {
@@ -359,10 +352,7 @@ test "quick presses from tile to tile all roll, however close together they are"
 }
 
 fn open_on_phone(moves: Str) -> BrowserTab {
-  tab = open_phone(390, 844)
-  tab.store(:local, "dragon-egg", `{"eggs": {"hollow": "` + moves + `"}}`)
-  tab.reload()
-  tab
+  open_phone(390, 844, save: Save(eggs: [("hollow", moves)]))
 }
 
 fn put_finger(tab: BrowserTab, finger: Int, column: Int, row: Int) {

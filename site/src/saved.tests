@@ -1,6 +1,7 @@
 import test_tabs { BrowserTab, css, role }
 import ./player {
-  await_answer, open_cave, open_page, open_with_egg, open_with_progress, picture, play, text_of,
+  Save, await_answer, open_cave, open_page, open_with_egg, open_with_save, picture, play, save_key,
+  saved_moves, text_of, write_save,
 }
 
 with test_tabs
@@ -19,6 +20,25 @@ test "each nest keeps its egg, through a reload too, and Undo still works" {
   expect text_of(tab, ".panel > header > *") == "Day 2 of 10 | 3 rolls left"
   tab.click("Undo roll")
   expect picture(tab).ends_with("column 4, row 3, with its left wing underneath.")
+}
+
+// The other tests go through Save, so only this one spells out the text that players have.
+test "a save that leaves out its nest or its roost opens, and is then written in full" {
+  set_time_limit(120s)
+  (before, after) = each(
+    (`{"eggs": {"hollow": "E-"}}`, `{"nest":"hollow","eggs":{"hollow":"E-S"},"roost":[]}`),
+    (`{"nest": "ledge"}`, `{"nest":"ledge","eggs":{"ledge":"S"},"roost":[]}`),
+    (
+      `{"eggs": {"ledge": "SE-"}, "roost": ["E----------hollow"]}`,
+      `{"nest":"hollow","eggs":{"ledge":"SE-","hollow":"S"},"roost":["E----------hollow"]}`,
+    ),
+  )
+
+  tab = open_page()
+  tab.store(:local, save_key, before)
+  tab.reload()
+  play(tab, "S")
+  expect tab.stored(:local, save_key) == after
 }
 
 test "starting over asks first" {
@@ -40,9 +60,7 @@ test "a saved egg that breaks the rules is replaced by a new one" {
 
 test "a nest shows the stars of its best dragon" {
   set_time_limit(120s)
-  tab = open_with_progress(
-    `{"eggs": {"hollow": "E--NN--SEE------"}, "roost": ["----------hollow"]}`
-  )
+  tab = open_with_save(Save(eggs: [("hollow", "E--NN--SEE------")], roost: ["----------hollow"]))
   tab.click("Hatch the egg")
   tab.click("Next nest")
   tab.click("Nest 2: Crooked Ledge")
@@ -75,7 +93,7 @@ test "a yes to Restart isn't taken for an egg that was raised since, in another 
 fn open_stale_tab(shown: Str, saved_since: Str) -> BrowserTab {
   tab = open_with_egg(shown)
   await_answer()
-  tab.store(:local, "dragon-egg", `{"eggs": {"hollow": "` + saved_since + `"}}`, is_heard: false)
+  write_save(tab, Save(eggs: [("hollow", saved_since)]), is_heard: false)
   tab
 }
 
@@ -103,12 +121,12 @@ test "whatever is done in a tab that missed a save, it keeps the newer egg and g
   for target in clicks.split_text(", ") { tab.click(target) }
   expect tab.screen().contains("had changed in another tab")
   tab.click("Roll west")
-  expect (tab.stored(:local, "dragon-egg") else "").contains(`"hollow":"E--NN--SEE-W"`)
+  expect saved_moves(tab) == "E--NN--SEE-W"
 }
 
 test "two tabs that hatch in different nests both keep their dragons" {
   set_time_limit(120s)
-  first = open_with_progress(`{"eggs": {"hollow": "E----------", "ledge": "SE----------"}}`)
+  first = open_with_save(Save(eggs: [("hollow", "E----------"), ("ledge", "SE----------")]))
   second = open_page()
   second.click("Nest 1: Warm Hollow")
   second.click("Crooked Ledge")

@@ -1,5 +1,7 @@
 import test_tabs { BrowserTab, css }
-import ./player { await_answer, open_page, open_with_egg, open_with_progress, picture, text_of }
+import ./player {
+  Save, await_answer, open_page, open_with_egg, open_with_save, picture, read_save, text_of,
+}
 import ./rules/futures { mothers_way }
 import ./rules/nests { Nest }
 
@@ -33,8 +35,8 @@ test "a broken link says so, and the game goes on" {
 
 // The player has the egg E- in Warm Hollow, and a dragon with stars from each of these nests.
 fn open_with_stars(starred: [Nest]) -> BrowserTab {
-  codes = starred.map(nest => "\"{mothers_way(nest)}{nest.name}\"").join(", ")
-  open_with_progress(`{"nest": "hollow", "eggs": {"hollow": "E-"}, "roost": [` + codes + "]}")
+  codes = starred.map(nest => "{mothers_way(nest)}{nest.name}")
+  open_with_save(Save(eggs: [("hollow", "E-")], roost: codes))
 }
 
 fn nest_named(tab: BrowserTab) -> Text { text_of(tab, ".tools button:first-child") }
@@ -58,11 +60,11 @@ test "with a star in the dragon's nest, Next nest leads to the one after that" {
 }
 
 fn expect_page_of(tab: BrowserTab, nest: Nest, has_star: Bool) {
-  before = tab.stored(:local, "dragon-egg")
+  before = read_save(tab)
   await_answer()
   expect nest_named(tab) == "Nest {Int(nest) + 1}: {nest.title}"
   expect tab.is_visible("Next nest") == (has_star and nest != :caldera)
-  expect tab.stored(:local, "dragon-egg") == before
+  expect read_save(tab) == before
   if tab.is_visible("Next nest") {
     tab.click("Next nest")
     expect nest_named(tab).starts_with("Nest {Int(nest) + 2}:")

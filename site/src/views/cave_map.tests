@@ -1,5 +1,5 @@
 import test_tabs { css }
-import ../player { open_page, open_with_progress, picture, play, text_of }
+import ../player { Save, open_page, open_with_save, picture, text_of }
 import ../rules/cave { Place }
 import ../rules/nests { Nest }
 
@@ -7,7 +7,7 @@ with test_tabs
 
 test "a screen reader is told where everything in the Caldera is" {
   set_time_limit(120s)
-  tab = open_with_progress(`{"nest": "caldera"}`)
+  tab = open_with_save(Save(nest: "caldera"))
   expect tab.texts(css(".cave-map li")) == [
     "The cave has 7 columns and 5 rows. North is toward row 1, and west is toward column 1.",
     "Vent of 3: column 3, row 1; column 5, row 2; column 3, row 3; column 5, row 4.",
@@ -62,7 +62,7 @@ test "each nest's whole cave can be drawn from what a screen reader is told" {
 
 test "the map is there to be read at any time, and no move has it read out again" {
   set_time_limit(120s)
-  tab = open_with_progress(`{"nest": "geysers"}`)
+  tab = open_with_save(Save(nest: "geysers"))
   map = text_of(tab, ".cave-map")
   expect map.contains("Geyser that blows on odd nights")
   for key in ["right", "r", "h", "h", "z", "up"] {

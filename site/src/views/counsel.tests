@@ -1,6 +1,9 @@
 // Asking the mother, on the page. rules/guidance.tests tries the routes that she picks.
 import test_tabs { BrowserTab, css }
-import ../player { await_answer, open_nest, open_page, open_phone, picture, play, text_of }
+import ../player {
+  Save, await_answer, open_nest, open_page, open_phone, picture, play, read_save, text_of,
+  write_save,
+}
 
 with test_tabs
 
@@ -22,7 +25,7 @@ test "M sets a new egg down, and her advice lasts until the night" {
   expect her_words(tab) == "" and tab.texts(css(".counsel button")) == ["Ask the mother"]
   tab.press("m")
   expect picture(tab).starts_with("The cave.") and her_words(tab) == "Roll east, then rest."
-  expect tab.stored(:local, "dragon-egg") is none and tab.is_disabled("Undo")
+  expect read_save(tab) is none and tab.is_disabled("Undo")
   play(tab, "E")
   expect her_words(tab) == "Rest here."
   play(tab, "-")
@@ -122,22 +125,18 @@ test "a player who does as her words say earns all three stars" {
   }
 
   tab.click("Hatch the egg")
-  expect (tab.stored(:local, "dragon-egg") else "").contains(
-    "SSE-EN-WSEE-EEEN-WNW-ESSW-SENW--WWN--caldera"
-  )
+  expect read_save(tab)?.roost == ["SSE-EN-WSEE-EEEN-WNW-ESSW-SENW--WWN--caldera"]
   tab.click("Roost (1)")
   expect tab.count(css("dialog .earned")) == 3
 }
 
 // It has lost a wish, and is as far as it can be from where she'd have it.
-const stray = `{"nest": "geysers", "eggs": {"geysers": "-SSEN"}}`
+const stray = Save(nest: "geysers", eggs: [("geysers", "-SSEN")])
 
 test "on a phone either way up, the cave, Rest and all that she says are in view together" {
   set_time_limit(120s)
   (width, height) = each((390, 844), (844, 390))
-  tab = open_phone(width, height)
-  tab.store(:local, "dragon-egg", stray)
-  tab.reload()
+  tab = open_phone(width, height, save: stray)
   await_answer()
   tab.tap("Ask the mother")
   expect her_words(tab).split(',').list().size == 8
@@ -166,7 +165,7 @@ test "her longest route and the way back fit any window, and move no control" {
     tab.resize(width, height)
     controls = css(".actions button, .offers button:first-child")
     places = tab.bounding_boxes(controls)
-    tab.store(:local, "dragon-egg", stray)
+    write_save(tab, stray)
     tab.press("m")
     expect her_words(tab).split(',').list().size == 8 and tab.count(css(".offers button")) == 2
     is_cut_off =

@@ -1,5 +1,5 @@
 import test_tabs { BrowserTab, TestColor, css, wait }
-import ../player { open_page, open_with_egg, open_with_progress, picture, play, text_of }
+import ../player { Save, open_page, open_with_egg, open_with_save, picture, play, text_of }
 
 with test_tabs
 
@@ -26,7 +26,7 @@ test "the roost lists the newest dragon first, and each can be met again" {
 
 test "the same handling counts once, even with a detour that was rolled back" {
   set_time_limit(120s)
-  tab = open_with_progress(`{"eggs": {"hollow": "E---------"}, "roost": ["E----------hollow"]}`)
+  tab = open_with_save(Save(eggs: [("hollow", "E---------")], roost: ["E----------hollow"]))
   play(tab, "NS-")
   tab.click("Hatch the egg")
   expect tab.is_visible("Roost (1)")
@@ -43,7 +43,7 @@ test "a portrait has its dragon's own stars, horns, tail, fire gland and scales"
   set_time_limit(120s)
   horned_and_fiery = "SENE-SWSE-WNEN---WS-E-WWWS-EEE-WWW-geysers"
   red_and_long_tailed = "-SE----SEE-EENN-WSEN---ledge"
-  tab = open_with_progress("\{\"roost\": [\"{red_and_long_tailed}\", \"{horned_and_fiery}\"]}")
+  tab = open_with_save(Save(roost: [red_and_long_tailed, horned_and_fiery]))
   tab.click("Roost (2)")
   expect tab.count(css(".gallery .earned")) == 6
   wait(500ms)

@@ -1,7 +1,7 @@
 import test_tabs { BrowserTab, css, wait }
 import ../art/shapes { Point, at }
 import ../player {
-  color_at, hex_at, open_cave, open_nest, open_page, open_with_progress, picture, play, text_of,
+  Save, color_at, hex_at, open_cave, open_nest, open_page, open_with_save, picture, play, text_of,
   tile,
 }
 import ../rules/pose { Direction }
@@ -35,7 +35,7 @@ test "the lava shows a wing that has grown, and looking costs nothing" {
 
 test "a geyser is drawn awake on just the days when it will blow" {
   set_time_limit(120s)
-  tab = open_with_progress(`{"nest": "geysers", "eggs": {"geysers": "E"}}`)
+  tab = open_with_save(Save(nest: "geysers", eggs: [("geysers", "E")]))
   (odd, even) = (tile(1, 4) + at(20.0, 8.0), tile(2, 2) + at(20.0, 8.0))
   wait(500ms)
   expect color_at(tab, odd).r > 200 and color_at(tab, even).r < 100
@@ -51,7 +51,7 @@ fn is_blowing(tab: BrowserTab, column: Int, row: Int) -> Bool {
 
 test "a night shows the geysers that blew in it, and they change over at dawn" {
   set_time_limit(120s)
-  tab = open_with_progress(`{"nest": "geysers", "eggs": {"geysers": "SENE"}}`)
+  tab = open_with_save(Save(nest: "geysers", eggs: [("geysers", "SENE")]))
   tab.click("Rest for the night")
   wait(750ms)
   expect is_blowing(tab, 3, 1) and not is_blowing(tab, 2, 2)
@@ -82,7 +82,7 @@ fn expect_picture_of(night: Int, tab: BrowserTab) {
 // Nothing grows on these nights, so no other glow hides the egg's.
 test "each frame has the geysers and the glow of the latest night until dawn, and then the next's" {
   set_time_limit(120s)
-  tab = open_with_progress(`{"nest": "geysers", "eggs": {"geysers": "SENE----"}}`)
+  tab = open_with_save(Save(nest: "geysers", eggs: [("geysers", "SENE----")]))
   wait(500ms)
   for night in [5, 6] {
     expect_picture_of(night, tab)
@@ -100,7 +100,7 @@ test "each frame has the geysers and the glow of the latest night until dawn, an
 
 test "in the dark, Undo changes the geysers at once, and so does another night, but not a roll" {
   set_time_limit(120s)
-  tab = open_with_progress(`{"nest": "geysers", "eggs": {"geysers": "SENE----"}}`)
+  tab = open_with_save(Save(nest: "geysers", eggs: [("geysers", "SENE----")]))
   wait(500ms)
   for (keys, night) in [("r", 5), ("r", 6), ("z z", 5), ("r r z", 6), ("r up down", 6)] {
     for key in keys.split(' ') { tab.press(key) }
@@ -112,7 +112,7 @@ test "in the dark, Undo changes the geysers at once, and so does another night, 
 test "an egg that's rolled in the dark glows just if its new geyser is blowing" {
   set_time_limit(120s)
   (moves, glows) = each(("SENE----", false), ("SENE-----", true))
-  tab = open_with_progress(`{"nest": "geysers", "eggs": {"geysers": "` + moves + `"}}`)
+  tab = open_with_save(Save(nest: "geysers", eggs: [("geysers", moves)]))
   wait(500ms)
   play(tab, "-WS")
   wait(750ms)
