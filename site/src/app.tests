@@ -2,7 +2,7 @@ import test_tabs { BrowserTab, TestColor, css, wait }
 import ./art/emblems
 import ./art/shapes { Color, at }
 import ./player {
-  Save, color_at, hex_at, open_cave, open_with_egg, open_with_save, picture, play, text_of, tile,
+  color_at, day_and_rolls, hex_at, open_cave, open_with_egg, picture, play, text_of, tile,
 }
 import ./rules/organs { Organ }
 
@@ -94,7 +94,7 @@ test "the forecast tells cold, wasted heat and growth apart" {
 
 test "the forecast says when the geyser underneath will sleep" {
   set_time_limit(120s)
-  tab = open_with_save(Save(nest: "geysers", eggs: [("geysers", "SENE")]))
+  tab = open_with_egg("SENE", nest: "geysers")
   expect text_of(tab, ".forecast") == "Tonight: 3 heat for the horns."
   play(tab, "-")
   expect text_of(tab, ".forecast")
@@ -119,9 +119,9 @@ test "Undo takes back a night, and then the roll before it" {
   tab = open_cave()
   play(tab, "E")
   tab.click("Rest for the night")
-  expect text_of(tab, ".panel > header > *") == "Day 2 of 10 | 4 rolls left"
+  expect day_and_rolls(tab) == "Day 2 of 10 | 4 rolls left"
   tab.click("Undo night")
-  expect text_of(tab, ".panel > header > *") == "Day 1 of 10 | 3 rolls left"
+  expect day_and_rolls(tab) == "Day 1 of 10 | 3 rolls left"
   tab.press("z")
   expect picture(tab).contains("column 3, row 3")
 }
@@ -138,7 +138,7 @@ test "Undo says whether it will take back a roll or a night" {
   }
 
   tab.click("Undo night")
-  expect text_of(tab, ".panel > header > *") == "Day 1 of 10 | 3 rolls left"
+  expect day_and_rolls(tab) == "Day 1 of 10 | 3 rolls left"
   expect tab.is_enabled("Undo roll")
 }
 
@@ -178,7 +178,7 @@ test "Z that's held down takes back just one move" {
   tab.key_down("z")
   for _ in 0..10 { tab.key_repeat("z") }
   tab.key_up("z")
-  expect text_of(tab, ".panel > header > *") == "Day 4 of 10 | 4 rolls left"
+  expect day_and_rolls(tab) == "Day 4 of 10 | 4 rolls left"
 }
 
 test "no key does more for being held down" {

@@ -1,7 +1,7 @@
 import test_tabs { BrowserTab, css }
 import ./player {
-  Save, await_answer, open_nest, open_page, open_with_save, picture, play, read_save, saved_moves,
-  text_of,
+  Save, await_answer, day_and_rolls, open_page, open_with_outlook, open_with_save, picture, play,
+  read_save, saved_moves, text_of,
 }
 
 with test_tabs
@@ -13,7 +13,7 @@ fn dimmed(tab: BrowserTab) -> Text { text_of(tab, ".wishes .lost :is(b, em)") }
 
 test "the outlook counts down, and each wish names the night that lost it" {
   set_time_limit(120s)
-  tab = open_nest("hollow", "")
+  tab = open_with_outlook("")
   for (moves, line, lost) in [
     ("", "3 wishes can still come true.", ""),
     ("E--", "3 wishes can still come true.", ""),
@@ -33,13 +33,13 @@ test "the outlook counts down, and each wish names the night that lost it" {
 
 test "no wish is dimmed while each alone is within reach" {
   set_time_limit(120s)
-  tab = open_nest("caldera", "-")
+  tab = open_with_outlook("-", nest: "caldera")
   expect text_of(tab, ".outlook") == "2 wishes can still come true." and dimmed(tab) == ""
 }
 
 test "undoing a night brings back the wish that it lost" {
   set_time_limit(120s)
-  tab = open_nest("geysers", "SENE-------")
+  tab = open_with_outlook("SENE-------", nest: "geysers")
   expect text_of(tab, ".outlook") == "No wish can come true now."
   expect dimmed(tab).contains("fire gland | Out of reach since night 7")
   tab.click("Undo night")
@@ -49,7 +49,7 @@ test "undoing a night brings back the wish that it lost" {
 
 test "a roll away from the only good spots changes nothing, even for a moment" {
   set_time_limit(120s)
-  tab = open_nest("geysers", "")
+  tab = open_with_outlook("", nest: "geysers")
   always(
     () => text_of(tab, ".outlook") == "3 wishes can still come true.",
     () => {
@@ -61,7 +61,7 @@ test "a roll away from the only good spots changes nothing, even for a moment" {
 
 test "an earlier egg's answer is never shown, though a wish that's lost stays lost" {
   set_time_limit(120s)
-  tab = open_nest("hollow", "E-----")
+  tab = open_with_outlook("E-----")
   play(tab, "-")
   expect (text_of(tab, ".outlook, .news"), dimmed(tab)) == ("{waiting} | ", flight_lost)
 
@@ -79,7 +79,7 @@ test "an earlier egg's answer is never shown, though a wish that's lost stays lo
 
 test "the outlook follows the nights that are spent in another tab" {
   set_time_limit(120s)
-  (first, second) = (open_nest("hollow", "E--"), open_page())
+  (first, second) = (open_with_outlook("E--"), open_page())
   play(second, "-")
   await_answer()
   expect text_of(first, ".outlook") == "2 wishes can still come true."
@@ -88,7 +88,7 @@ test "the outlook follows the nights that are spent in another tab" {
 
 test "a screen reader hears the outlook only when it changes" {
   set_time_limit(120s)
-  tab = open_nest("hollow", "E-")
+  tab = open_with_outlook("E-")
   var heard = List<Text>(), last = ""
   for key in ["h", "h", "r", "up", "down", "r", "r", "z", "z", "z", "r", "r"] {
     tab.press(key)
@@ -136,7 +136,7 @@ test "so does a dragon from the roost, and the player's own egg then has its own
 
 test "the outlook stays until the egg hatches, and the hatchling keeps its lost wishes" {
   set_time_limit(120s)
-  tab = open_nest("hollow", "E------EES-WNES--N-")
+  tab = open_with_outlook("E------EES-WNES--N-")
   lost = "{flight_lost} | a full-grown tail | Out of reach since night 6"
   expect (text_of(tab, ".outlook"), dimmed(tab)) == ("1 wish can still come true.", lost)
   tab.click("Hatch the egg")
@@ -160,13 +160,13 @@ test "the way back is to the last morning with all three wishes, and only once t
     ("geysers", "SENE-------", "Back to day 2"),
   )
 
-  expect way_back(open_nest(nest, moves)).join(" | ") == labels
+  expect way_back(open_with_outlook(moves, nest: nest)).join(" | ") == labels
 }
 
-fn expect_third_morning(tab: BrowserTab) {
+fn expect_gone_back_to_day_3(tab: BrowserTab) {
   await_answer()
   expect saved_moves(tab) == "E--"
-  expect text_of(tab, ".panel > header > *") == "Day 3 of 10 | 4 rolls left"
+  expect day_and_rolls(tab) == "Day 3 of 10 | 4 rolls left"
   expect tab.texts(css(".total"))[0] == "6 full-grown"
   expect text_of(tab, ".outlook") == "3 wishes can still come true." and dimmed(tab) == ""
   expect tab.is_enabled("Undo night") and way_back(tab) == []
@@ -174,7 +174,7 @@ fn expect_third_morning(tab: BrowserTab) {
 
 test "going back asks first, and leaves the egg as it was that morning" {
   set_time_limit(120s)
-  tab = open_nest("hollow", "E------N")
+  tab = open_with_outlook("E------N")
   before = (tab.screen(), read_save(tab))
   tab.click("Back to day 3")
   expect tab.is_visible("Go back to day 3?")
@@ -183,9 +183,9 @@ test "going back asks first, and leaves the egg as it was that morning" {
 
   tab.click("Back to day 3")
   tab.click("Go back")
-  expect_third_morning(tab)
+  expect_gone_back_to_day_3(tab)
   tab.reload()
-  expect_third_morning(tab)
+  expect_gone_back_to_day_3(tab)
   tab.click("Undo night")
   expect tab.is_visible("Day 2 of 10")
 }
@@ -201,7 +201,7 @@ test "going back drops that day's rolls too, and leaves other eggs and the roost
 
 test "a yes to going back isn't taken for an egg that another tab has changed since" {
   set_time_limit(120s)
-  first = open_nest("hollow", "E------")
+  first = open_with_outlook("E------")
   first.click("Back to day 3")
   second = open_page()
   play(second, "N-")

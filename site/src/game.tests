@@ -1,8 +1,8 @@
 // Trying again from a dragon's page.
 import test_tabs { BrowserTab, css }
 import ./player {
-  Save, await_answer, open_nest, open_page, open_with_save, picture, play, read_save, text_of,
-  write_save,
+  Save, await_answer, day_and_rolls, open_page, open_with_outlook, open_with_save, picture, play,
+  read_save, text_of, write_save,
 }
 
 with test_tabs
@@ -12,8 +12,6 @@ const horned = "SENE----------geysers"
 const perfect = "E--ESE--WNES--WNW-EES--N-hollow"
 
 fn offer(tab: BrowserTab) -> Text { text_of(tab, ".farewell .again") }
-
-fn day_and_rolls(tab: BrowserTab) -> Text { text_of(tab, ".panel > header > *") }
 
 // The organs that have had any heat, in the order that they form.
 fn warmed(tab: BrowserTab) -> List<Text> {
@@ -27,7 +25,7 @@ fn warmed(tab: BrowserTab) -> List<Text> {
 }
 
 fn hatch_in_hollow(moves: Str) -> BrowserTab {
-  tab = open_nest("hollow", moves)
+  tab = open_with_outlook(moves)
   tab.click("Hatch the egg")
   tab
 }
@@ -44,7 +42,8 @@ fn meet_newest(tab: BrowserTab) {
   await_answer()
 }
 
-fn expect_third_morning(tab: BrowserTab) {
+// The egg is as the lopsided dragon's was on day 3, and the dragon is still in the roost.
+fn expect_lopsided_tried_again(tab: BrowserTab) {
   await_answer()
   expect read_save(tab) == Save(eggs: [("hollow", "E--")], roost: [lopsided])
   expect picture(tab).starts_with("The cave. The egg is in column 4, row 3,")
@@ -59,9 +58,9 @@ test "one press gives a hatchling's egg back, and it lasts through a reload and 
   tab = hatch_in_hollow("E----------")
   expect tab.count(css(".wishes .lost")) == 3
   tab.click("Try again from day 3")
-  expect_third_morning(tab)
+  expect_lopsided_tried_again(tab)
   tab.reload()
-  expect_third_morning(tab)
+  expect_lopsided_tried_again(tab)
   for (undo, then) in [
     ("Undo night", "Day 2 of 10 | 4 rolls left"),
     ("Undo night", "Day 1 of 10 | 3 rolls left"),
@@ -162,7 +161,7 @@ test "the mother waits to be asked, even if she'd been asked on that day in that
 
   // The nest already holds this very egg, so there's nothing to agree to.
   tab.click("Try again from day 3")
-  expect_third_morning(tab)
+  expect_lopsided_tried_again(tab)
   expect text_of(tab, ".words") == "" and not picture(tab).contains("route")
 }
 
@@ -181,7 +180,7 @@ test "an egg that's being raised in the dragon's nest is replaced only after a y
 
   tab.click("Try again from day 3")
   tab.click("Replace it")
-  expect_third_morning(tab)
+  expect_lopsided_tried_again(tab)
   play(tab, "-")
   expect tab.is_visible("Day 4 of 10")
 }
@@ -195,7 +194,7 @@ fn expect_other_tabs_egg(tab: BrowserTab, moves: Str) {
 
 test "a yes isn't taken for an egg that another tab has changed since" {
   set_time_limit(120s)
-  (second, first) = (open_nest("hollow", "N-"), follow_link(lopsided))
+  (second, first) = (open_with_outlook("N-"), follow_link(lopsided))
   first.click("Try again from day 3")
   play(second, "--")
   first.click("Replace it")

@@ -44,24 +44,31 @@ pub fn open_cave() -> BrowserTab {
   tab
 }
 
-// Opens the page with an egg in the first nest that has already had these moves.
-pub fn open_with_egg(moves: Str) -> BrowserTab { open_with_save(Save(eggs: [("hollow", moves)])) }
-
-// Opens the page in this nest, and waits for the mother to look ahead.
-pub fn open_nest(name: Str, moves: Str) -> BrowserTab {
-  tab = open_with_save(Save(nest: name, eggs: [(name, moves)]))
-  await_answer()
-  tab
-}
-
-// In a test, a worker's job takes 10 ms.
-pub fn await_answer() { wait(50ms) }
-
 pub fn open_with_save(save: Save) -> BrowserTab {
   tab = open_blank_tab()
   tab.set_frame_rate(4)
   write_save(tab, save)
   tab.visit("/")
+  tab
+}
+
+// Opens the page in a nest whose egg has had these moves. The mother is still looking ahead.
+pub fn open_with_egg(moves: Str, nest: Str = "hollow") -> BrowserTab {
+  open_with_save(Save(nest: nest, eggs: [(nest, moves)]))
+}
+
+// The same, once she has given the outlook.
+pub fn open_with_outlook(moves: Str, nest: Str = "hollow") -> BrowserTab {
+  tab = open_with_egg(moves, nest: nest)
+  await_answer()
+  tab
+}
+
+// The same, once she has also been asked, and has given today's route.
+pub fn open_with_advice(moves: Str, nest: Str = "hollow") -> BrowserTab {
+  tab = open_with_outlook(moves, nest: nest)
+  tab.click("Ask the mother")
+  await_answer()
   tab
 }
 
@@ -74,6 +81,9 @@ pub fn open_phone(width: Int, height: Int, save: Save? = none) -> BrowserTab {
   tab.visit("/")
   tab
 }
+
+// In a test, a worker's job takes 10 ms.
+pub fn await_answer() { wait(50ms) }
 
 table key_for(move: Char) -> Str {
   'N'  => "up"
@@ -111,3 +121,5 @@ pub fn picture(tab: BrowserTab) -> Text {
 }
 
 pub fn text_of(tab: BrowserTab, selector: Str) -> Text { tab.texts(css(selector)).join(" | ") }
+
+pub fn day_and_rolls(tab: BrowserTab) -> Text { text_of(tab, ".panel > header > *") }

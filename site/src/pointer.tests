@@ -1,8 +1,8 @@
 import test_tabs { BrowserTab, css, wait }
 import ./art/shapes { Point }
 import ./player {
-  Save, await_answer, hex_at, on_canvas, open_cave, open_nest, open_page, open_phone, picture,
-  saved_moves, text_of, tile,
+  Save, await_answer, hex_at, on_canvas, open_cave, open_page, open_phone, open_with_advice,
+  open_with_outlook, picture, saved_moves, text_of, tile,
 }
 import ./rules/futures { mothers_way }
 import ./rules/nests { Nest }
@@ -102,7 +102,7 @@ fn drag(tab: BrowserTab, hand: Hand, tiles: [(Int, Int)]) {
 }
 
 fn drag_in_narrows(hand: Hand, tiles: [(Int, Int)]) -> BrowserTab {
-  tab = open_nest("narrows", "")
+  tab = open_with_outlook("", nest: "narrows")
   tab.click("Set the egg down")
   drag(tab, hand, [(1, 2), (1, 3), (2, 3), (2, 2), (3, 2)] + tiles)
   tab
@@ -120,7 +120,7 @@ test "a drag that overshoots the fourth roll and comes back keeps its route" {
 
 test "past the fourth roll, a drag is refused as an arrow key is, and previews no other route" {
   set_time_limit(120s)
-  tab = open_nest("narrows", "SENE")
+  tab = open_with_outlook("SENE", nest: "narrows")
   point_at_tile(tab, 4, 2)
   wait(500ms)
   badge = tile(4, 2) + at(-38.0, -16.0)
@@ -143,16 +143,9 @@ fn press_tile(tab: BrowserTab, hand: Hand, column: Int, row: Int) {
   drag(tab, hand, [(column, row)])
 }
 
-fn asked_after(moves: Str) -> BrowserTab {
-  tab = open_nest("hollow", moves)
-  tab.click("Ask the mother")
-  await_answer()
-  tab
-}
-
 test "a click or tap on the mother's mark takes her route" {
   set_time_limit(120s)
-  tab = asked_after("E--")
+  tab = open_with_advice("E--")
   press_tile(tab, each(Hand.all), 6, 4)
   expect saved_moves(tab) == "E--ESE" and text_of(tab, ".rolls") == "1 roll left"
   expect picture(tab).starts_with("The cave. The egg is in column 6, row 4, with its right wing")
@@ -160,7 +153,7 @@ test "a click or tap on the mother's mark takes her route" {
 
 test "a click takes a shortest route if she hasn't been asked, or has marked another tile" {
   set_time_limit(120s)
-  tab = open_nest("hollow", "E--")
+  tab = open_with_outlook("E--")
   press_tile(tab, :mouse, 6, 4)
   expect saved_moves(tab) == "E--EES"
   tab.click("Ask the mother")
@@ -171,7 +164,7 @@ test "a click takes a shortest route if she hasn't been asked, or has marked ano
 
 test "a click or tap on her mark takes her route when it's on the egg's own tile" {
   set_time_limit(120s)
-  tab = asked_after("E--EES")
+  tab = open_with_advice("E--EES")
   expect text_of(tab, ".words") == "Roll north, west, south and east, then rest."
   press_tile(tab, each(Hand.all), 6, 4)
   expect saved_moves(tab) == "E--ESE"
@@ -179,7 +172,7 @@ test "a click or tap on her mark takes her route when it's on the egg's own tile
 
 test "a drag from the egg follows the pointer, whether it leaves her mark or ends on it" {
   set_time_limit(120s)
-  (tab, hand) = (asked_after("E--EES"), each(Hand.all))
+  (tab, hand) = (open_with_advice("E--EES"), each(Hand.all))
   drag(tab, hand, [(6, 4), (6, 3)])
   expect saved_moves(tab) == "E--EE"
   drag(tab, hand, [(6, 3), (6, 4)])
@@ -191,7 +184,7 @@ test "a drag from the egg follows the pointer, whether it leaves her mark or end
 test "a press on the egg isn't a click once a key has rolled it away, or held it up" {
   set_time_limit(120s)
   (key, moves, scene) = each(("up", "E--EE", "The cave."), ("h", "E--EES", "The egg, held"))
-  tab = asked_after("E--EES")
+  tab = open_with_advice("E--EES")
   point_at_tile(tab, 6, 4)
   tab.pointer_down()
   tab.press(key)
@@ -201,7 +194,7 @@ test "a press on the egg isn't a click once a key has rolled it away, or held it
 
 test "pointing at her mark previews her route" {
   set_time_limit(120s)
-  tab = asked_after(each("E--", "E--EES"))
+  tab = open_with_advice(each("E--", "E--EES"))
   point_at_tile(tab, 6, 4)
   wait(500ms)
   expect hex_at(tab, tile(6, 4) + at(-38.0, -16.0)) == "b795ff"
@@ -221,7 +214,7 @@ fn her_mark(tab: BrowserTab) -> (Int, Int) {
 test "clicking her mark on each day hatches her own dragon, in every nest" {
   set_time_limit(240s)
   nest = each(Nest.all)
-  tab = open_nest(nest.name, "")
+  tab = open_with_outlook("", nest: nest.name)
   for _ in 1..=10 {
     tab.press("m")
     await_answer()
@@ -268,7 +261,7 @@ test "a double click on a question's answer gives the egg that one click gives" 
     ("N-", "/?dragon=E----------hollow", "Try again from day 3", "Replace it", "E--"),
   )
 
-  tab = open_nest("hollow", moves)
+  tab = open_with_outlook(moves)
   tab.resize(1920, 1080)
   tab.visit(address)
   await_answer()
@@ -279,7 +272,7 @@ test "a double click on a question's answer gives the egg that one click gives" 
 
 test "a double click on a nest leaves its egg as it was" {
   set_time_limit(120s)
-  tab = open_nest("hollow", "E-")
+  tab = open_with_outlook("E-")
   tab.click("Nest 1: Warm Hollow")
   double_click(tab, "Warm Hollow", each(60ms, 140ms, 300ms))
   expect saved_moves(tab) == "E-"
@@ -287,7 +280,7 @@ test "a double click on a nest leaves its egg as it was" {
 
 test "a double click on a held egg only sets it down, and a click a second later rolls it" {
   set_time_limit(120s)
-  tab = open_nest("hollow", "E--ES")
+  tab = open_with_outlook("E--ES")
   tab.click("Hold to the lava")
   double_click(tab, css(".stage canvas"), 140ms)
   expect picture(tab).starts_with("The cave.") and saved_moves(tab) == "E--ES"
@@ -322,7 +315,7 @@ test "whatever covers the cave, two presses do what one does, and a later one re
     ("Back to day 3", "Go back"),
   )
 
-  (tab, hand) = (open_nest("hollow", "E---S"), each(Hand.all))
+  (tab, hand) = (open_with_outlook("E---S"), each(Hand.all))
   tab.resize(1920, 1080)
   tab.click(opener)
   wait(600ms)

@@ -1,7 +1,7 @@
 import test_tabs { BrowserTab, css, role }
 import ./player {
-  Save, await_answer, open_cave, open_page, open_with_egg, open_with_save, picture, play, save_key,
-  saved_moves, text_of, write_save,
+  Save, await_answer, day_and_rolls, open_cave, open_page, open_with_egg, open_with_save, picture,
+  play, save_key, saved_moves, text_of, write_save,
 }
 
 with test_tabs
@@ -17,7 +17,7 @@ test "each nest keeps its egg, through a reload too, and Undo still works" {
   expect picture(tab).contains("column 1, row 3")
   tab.click("Nest 2: Crooked Ledge")
   tab.click("Warm Hollow")
-  expect text_of(tab, ".panel > header > *") == "Day 2 of 10 | 3 rolls left"
+  expect day_and_rolls(tab) == "Day 2 of 10 | 3 rolls left"
   tab.click("Undo roll")
   expect picture(tab).ends_with("column 4, row 3, with its left wing underneath.")
 }

@@ -1,8 +1,8 @@
 // Asking the mother, on the page. rules/guidance.tests tries the routes that she picks.
 import test_tabs { BrowserTab, css }
 import ../player {
-  Save, await_answer, open_nest, open_page, open_phone, picture, play, read_save, text_of,
-  write_save,
+  Save, await_answer, open_page, open_phone, open_with_advice, open_with_outlook, picture, play,
+  read_save, text_of, write_save,
 }
 
 with test_tabs
@@ -10,13 +10,6 @@ with test_tabs
 fn her_words(tab: BrowserTab) -> Text {
   await_answer()
   text_of(tab, ".words")
-}
-
-fn asked_in(nest: Str, moves: Str) -> BrowserTab {
-  tab = open_nest(nest, moves)
-  tab.click("Ask the mother")
-  await_answer()
-  tab
 }
 
 test "M sets a new egg down, and her advice lasts until the night" {
@@ -37,7 +30,7 @@ test "M sets a new egg down, and her advice lasts until the night" {
 
 test "her advice is renewed at once by each roll, and each roll that's undone" {
   set_time_limit(120s)
-  tab = asked_in("geysers", "NWWW")
+  tab = open_with_advice("NWWW", nest: "geysers")
   long_way = "Roll east, east, east, south, south, east, south and east, then rest."
   expect text_of(tab, ".words") == long_way
   for (key, words) in [
@@ -60,7 +53,7 @@ test "her advice goes when the day or the nest changes, or on Restart, and doesn
     ("E---", "Back to day 3, Go back"),
   )
 
-  tab = asked_in("hollow", moves)
+  tab = open_with_advice(moves)
   expect her_words(tab) != ""
   for target in clicks.split_text(", ") { tab.click(target) }
   expect her_words(tab) == ""
@@ -68,14 +61,14 @@ test "her advice goes when the day or the nest changes, or on Restart, and doesn
 
 test "it stays through a look at the lava, and a Restart that's declined" {
   set_time_limit(120s)
-  tab = asked_in("hollow", "E")
+  tab = open_with_advice("E")
   for target in ["Hold to the lava", "Set the egg down", "Restart", "Cancel"] { tab.click(target) }
   expect her_words(tab) == "Rest here."
 }
 
 test "another tab's roll renews her advice, and its night ends it" {
   set_time_limit(120s)
-  (first, second) = (asked_in("hollow", "N"), open_page())
+  (first, second) = (open_with_advice("N"), open_page())
   play(second, "SE")
   expect her_words(first) == "Rest here." and her_words(second) == ""
   play(second, "-")
@@ -84,7 +77,7 @@ test "another tab's roll renews her advice, and its night ends it" {
 
 test "yesterday's advice isn't given while she thinks about today's" {
   set_time_limit(120s)
-  tab = asked_in("hollow", "E-")
+  tab = open_with_advice("E-")
   expect her_words(tab) == "Rest here."
   play(tab, "-")
   tab.press("m")
@@ -95,7 +88,7 @@ test "yesterday's advice isn't given while she thinks about today's" {
 test "she can't be asked on hatching day, or when no wish can come true" {
   set_time_limit(120s)
   (nest, moves) = each(("geysers", "SENE-------"), ("hollow", "E--ESE--WNES--WNW-EES--N-"))
-  tab = open_nest(nest, moves)
+  tab = open_with_outlook(moves, nest: nest)
   expect tab.is_disabled("Ask the mother")
   tab.press("h")
   tab.press("m")
@@ -106,7 +99,7 @@ test "she can't be asked on hatching day, or when no wish can come true" {
 
 test "if she's asked just before the last wish is found to be lost, she says nothing" {
   set_time_limit(120s)
-  tab = open_nest("geysers", "SENE------")
+  tab = open_with_outlook("SENE------", nest: "geysers")
   play(tab, "-")
   tab.press("m")
   expect her_words(tab) == "" and tab.is_disabled("Ask the mother")
@@ -114,7 +107,7 @@ test "if she's asked just before the last wish is found to be lost, she says not
 
 test "a player who does as her words say earns all three stars" {
   set_time_limit(120s)
-  tab = open_nest("caldera", "")
+  tab = open_with_outlook("", nest: "caldera")
   for _ in 0..10 {
     tab.press("m")
     for word in her_words(tab).replace(",", "").words() {
@@ -161,7 +154,7 @@ test "her longest route and the way back fit any window, and move no control" {
   for (width, height) in [
     (320, 568), (390, 844), (568, 320), (667, 375), (844, 390), (932, 430), (1280, 800),
   ] {
-    tab = open_nest("geysers", "")
+    tab = open_with_outlook("", nest: "geysers")
     tab.resize(width, height)
     controls = css(".actions button, .offers button:first-child")
     places = tab.bounding_boxes(controls)
@@ -177,7 +170,7 @@ test "her longest route and the way back fit any window, and move no control" {
 
 test "a laptop shows the whole page without scrolling, lost wishes and all" {
   set_time_limit(120s)
-  tab = open_nest("hollow", "E------")
+  tab = open_with_outlook("E------")
   for (width, height) in [(1280, 720), (1280, 800), (1366, 657), (1920, 950)] {
     tab.resize(width, height)
     expect (height, tab.bounding_box(css(".page")).height <= F64(height)) == (height, true)

@@ -1,7 +1,7 @@
 import test_tabs { BrowserTab, css, wait }
 import ../art/shapes { Point, at }
 import ../player {
-  Save, color_at, hex_at, open_cave, open_nest, open_page, open_with_save, picture, play, text_of,
+  color_at, hex_at, open_cave, open_page, open_with_egg, open_with_outlook, picture, play, text_of,
   tile,
 }
 import ../rules/pose { Direction }
@@ -35,7 +35,7 @@ test "the lava shows a wing that has grown, and looking costs nothing" {
 
 test "a geyser is drawn awake on just the days when it will blow" {
   set_time_limit(120s)
-  tab = open_with_save(Save(nest: "geysers", eggs: [("geysers", "E")]))
+  tab = open_with_egg("E", nest: "geysers")
   (odd, even) = (tile(1, 4) + at(20.0, 8.0), tile(2, 2) + at(20.0, 8.0))
   wait(500ms)
   expect color_at(tab, odd).r > 200 and color_at(tab, even).r < 100
@@ -51,7 +51,7 @@ fn is_blowing(tab: BrowserTab, column: Int, row: Int) -> Bool {
 
 test "a night shows the geysers that blew in it, and they change over at dawn" {
   set_time_limit(120s)
-  tab = open_with_save(Save(nest: "geysers", eggs: [("geysers", "SENE")]))
+  tab = open_with_egg("SENE", nest: "geysers")
   tab.click("Rest for the night")
   wait(750ms)
   expect is_blowing(tab, 3, 1) and not is_blowing(tab, 2, 2)
@@ -82,7 +82,7 @@ fn expect_picture_of(night: Int, tab: BrowserTab) {
 // Nothing grows on these nights, so no other glow hides the egg's.
 test "each frame has the geysers and the glow of the latest night until dawn, and then the next's" {
   set_time_limit(120s)
-  tab = open_with_save(Save(nest: "geysers", eggs: [("geysers", "SENE----")]))
+  tab = open_with_egg("SENE----", nest: "geysers")
   wait(500ms)
   for night in [5, 6] {
     expect_picture_of(night, tab)
@@ -100,7 +100,7 @@ test "each frame has the geysers and the glow of the latest night until dawn, an
 
 test "in the dark, Undo changes the geysers at once, and so does another night, but not a roll" {
   set_time_limit(120s)
-  tab = open_with_save(Save(nest: "geysers", eggs: [("geysers", "SENE----")]))
+  tab = open_with_egg("SENE----", nest: "geysers")
   wait(500ms)
   for (keys, night) in [("r", 5), ("r", 6), ("z z", 5), ("r r z", 6), ("r up down", 6)] {
     for key in keys.split(' ') { tab.press(key) }
@@ -112,7 +112,7 @@ test "in the dark, Undo changes the geysers at once, and so does another night, 
 test "an egg that's rolled in the dark glows just if its new geyser is blowing" {
   set_time_limit(120s)
   (moves, glows) = each(("SENE----", false), ("SENE-----", true))
-  tab = open_with_save(Save(nest: "geysers", eggs: [("geysers", moves)]))
+  tab = open_with_egg(moves, nest: "geysers")
   wait(500ms)
   play(tab, "-WS")
   wait(750ms)
@@ -138,7 +138,7 @@ fn arrows(tab: BrowserTab, tiles: [(Int, Int)]) -> List<Text> {
 
 test "the cave shows her route, and marks its end with the organ that would be underneath" {
   set_time_limit(120s)
-  tab = open_nest("geysers", "NW")
+  tab = open_with_outlook("NW", nest: "geysers")
   tiles = [(3, 2), (4, 2), (4, 3), (4, 4), (5, 4), (5, 5), (5, 3)]
   (rim, badge) = (tile(6, 5) + at(40.0, -60.5), tile(6, 5) + at(40.0, -19.0))
   tab.press("m")
@@ -197,7 +197,7 @@ test "the number of the vent under the egg stays in sight, even under her mark" 
 
 test "a geyser under the egg has its number just while it's drawn blowing" {
   set_time_limit(120s)
-  tab = open_nest("geysers", "SENE----")
+  tab = open_with_outlook("SENE----", nest: "geysers")
   wait(500ms)
   expect has_tag(tab, 6, 3)
   for blows_next in [false, true] {
