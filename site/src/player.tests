@@ -2,6 +2,8 @@
 import json { Json }
 import test_tabs { BrowserTab, TestColor, css, open_blank_tab, wait }
 import ./art/shapes { Point, at }
+import ./rules/futures { mothers_way }
+import ./rules/nests { Nest }
 
 pub const save_key = "dragon-egg"
 
@@ -72,6 +74,12 @@ pub fn open_with_advice(moves: Str, nest: Str = "hollow") -> BrowserTab {
   tab
 }
 
+// The player has the egg E- in Warm Hollow, and a dragon with stars from each of these nests.
+pub fn open_with_stars(starred: [Nest]) -> BrowserTab {
+  codes = starred.map(nest => "{mothers_way(nest)}{nest.name}")
+  open_with_save(Save(eggs: [("hollow", "E-")], roost: codes))
+}
+
 pub fn open_phone(width: Int, height: Int, save: Save? = none) -> BrowserTab {
   tab = open_blank_tab()
   tab.set_frame_rate(4)
@@ -123,3 +131,8 @@ pub fn picture(tab: BrowserTab) -> Text {
 pub fn text_of(tab: BrowserTab, selector: Str) -> Text { tab.texts(css(selector)).join(" | ") }
 
 pub fn day_and_rolls(tab: BrowserTab) -> Text { text_of(tab, ".panel > header > *") }
+
+// Each wish that's out of reach, and the night that lost it.
+pub fn dimmed(tab: BrowserTab) -> Text { text_of(tab, ".wishes .lost :is(b, em)") }
+
+pub fn nest_named(tab: BrowserTab) -> Text { text_of(tab, ".tools button:first-child") }

@@ -1,4 +1,4 @@
-import test_tabs { BrowserTab, css, role }
+import test_tabs { BrowserTab }
 import ./player {
   Save, await_answer, day_and_rolls, open_cave, open_page, open_with_egg, open_with_save, picture,
   play, save_key, saved_moves, text_of, write_save,
@@ -56,15 +56,6 @@ test "starting over asks first" {
 test "a saved egg that breaks the rules is replaced by a new one" {
   set_time_limit(120s)
   expect open_with_egg("-NNNNN").is_visible("Day 1 of 10")
-}
-
-test "a nest shows the stars of its best dragon" {
-  set_time_limit(120s)
-  tab = open_with_save(Save(eggs: [("hollow", "E--NN--SEE------")], roost: ["----------hollow"]))
-  tab.click("Hatch the egg")
-  tab.click("Next nest")
-  tab.click("Nest 2: Crooked Ledge")
-  expect tab.count(role(:img, "2 of 3 wishes")) == 1 and tab.count(css("dialog .earned")) == 2
 }
 
 test "two tabs raise the same egg, and neither undoes the other's nights" {
@@ -146,13 +137,4 @@ test "the game goes on when nothing can be saved" {
   expect tab.is_visible("Day 1 of 10")
   play(tab, "E-N-S-N-S-N-S-N-")
   expect tab.is_visible("Day 9 of 10")
-}
-
-test "a muted page stays muted" {
-  set_time_limit(120s)
-  tab = open_page()
-  tab.click("Mute")
-  tab.reload()
-  tab.click("Unmute")
-  expect tab.is_visible("Mute")
 }

@@ -19,15 +19,3 @@ test "the calendar has each organ's days, and the heat that it took on them" {
   play(tab, "-")
   expect text_of(tab, ".total").starts_with("9 enormous | 2 small |")
 }
-
-test "a wish's star lights once the body would grant it" {
-  set_time_limit(120s)
-  tab = open_cave()
-  expect text_of(tab, ".wishes small").ends_with("Needs 4–6 heat")
-  play(tab, "E--NN--SEE")
-  expect text_of(tab, ".granted b") == ""
-  play(tab, "-")
-  expect text_of(tab, ".granted b") == "a dragon that flies"
-  play(tab, "-")
-  expect text_of(tab, ".granted b") == "a dragon that flies | a full-grown tail"
-}

@@ -1,9 +1,11 @@
 import test_tabs { BrowserTab, css, wait }
 import ../art/shapes { at }
 import ../player {
-  await_answer, color_at, hex_at, open_cave, open_page, open_phone, open_with_egg, picture, play,
-  text_of,
+  await_answer, color_at, hex_at, nest_named, open_cave, open_page, open_phone, open_with_egg,
+  open_with_stars, picture, play, read_save, text_of,
 }
+import ../rules/futures { mothers_way }
+import ../rules/nests { Nest }
 
 with test_tabs
 
@@ -125,4 +127,38 @@ test "a double press on Hatch doesn't try again, though on a phone that takes it
   await_answer()
   tab.double_click("Hatch the egg")
   expect tab.is_visible("Try again from day 10")
+}
+
+test "with a star in the dragon's nest, Next nest leads to the one after that" {
+  set_time_limit(120s)
+  tab = open_with_stars([:hollow, :geysers])
+  tab.visit("/?dragon=SENE----------geysers")
+  tab.click("Next nest")
+  expect nest_named(tab) == "Nest 6: The Caldera"
+}
+
+fn expect_page_of(tab: BrowserTab, nest: Nest, has_star: Bool) {
+  before = read_save(tab)
+  await_answer()
+  expect nest_named(tab) == "Nest {Int(nest) + 1}: {nest.title}"
+  expect tab.is_visible("Next nest") == (has_star and nest != :caldera)
+  expect read_save(tab) == before
+  if tab.is_visible("Next nest") {
+    tab.click("Next nest")
+    expect nest_named(tab).starts_with("Nest {Int(nest) + 2}:")
+  }
+}
+
+test "any nest's dragon, from a link or the roost, goes by that nest and its stars alone" {
+  set_time_limit(120s)
+  nest = each(Nest.all)
+  tab = open_with_stars(Nest.all.filter(other => other != nest))
+  tab.visit("/?dragon={mothers_way(nest)}{nest.name}")
+  expect_page_of(tab, nest, false)
+  tab.close()
+
+  from_roost = open_with_stars([nest])
+  from_roost.click("Roost (1)")
+  from_roost.click(css(".gallery button"))
+  expect_page_of(from_roost, nest, true)
 }

@@ -218,7 +218,7 @@ fn on_the_outlook() -> Text {
     + " Only a night can lower it, and never a roll."
 }
 
-// foresight.tests reads the dimmed wishes, and presses the button.
+// foresight.tests reads the dimmed wishes, and going_back.tests presses the button.
 fn on_lost_wishes() -> Text {
   mornings = handling.mornings(late_slip).map(moves => egg_after(:hollow, moves))
   history = outlooks(:hollow, mornings)
@@ -259,7 +259,7 @@ fn on_asking() -> Text {
     + " She can't be asked on hatching day, or once no wish can come true."
 }
 
-// game.tests presses the button, for a friend's dragon too, and looks at the roost and the
+// trying_again.tests presses the button, for a friend's dragon too, and looks at the roost and the
 // question.
 fn on_trying_again() -> Text {
   hatched = egg_after(:hollow, "{late_slip}-")
