@@ -130,6 +130,12 @@ pub fn picture(tab: BrowserTab) -> Text {
 
 pub fn text_of(tab: BrowserTab, selector: Str) -> Text { tab.texts(css(selector)).join(" | ") }
 
+// What the mother says, once she has had time to think.
+pub fn her_words(tab: BrowserTab) -> Text {
+  await_answer()
+  text_of(tab, ".words")
+}
+
 pub fn day_and_rolls(tab: BrowserTab) -> Text { text_of(tab, ".panel > header > *") }
 
 // Each wish that's out of reach, and the night that lost it.

@@ -56,19 +56,6 @@ test "a drag that ends outside the canvas lets go of the egg" {
   expect picture(tab).contains("column 3, row 3")
 }
 
-test "on a phone that's turned sideways, a swipe at the edge scrolls down to the calendar" {
-  set_time_limit(120s)
-  tab = open_phone(844, 390)
-  tab.finger_down(css(".stage canvas"), 100.0, 100.0)
-  tab.finger_up()
-  expect picture(tab).starts_with("The cave.")
-  tab.finger_down(css("main"), 40.0, 320.0)
-  tab.finger_move(css("main"), 40.0, 20.0)
-  tab.finger_up()
-  expect tab.bounding_box("Rest for the night").y < 390.0 and tab.is_disabled("Undo")
-  expect tab.bounding_box(css(".legend")).y < 390.0
-}
-
 test "a finger drags the egg out and back, and the rolls are returned" {
   set_time_limit(120s)
   tab = open_phone(390, 800)

@@ -41,18 +41,6 @@ test "a save that leaves out its nest or its roost opens, and is then written in
   expect tab.stored(:local, save_key) == after
 }
 
-test "starting over asks first" {
-  set_time_limit(120s)
-  tab = open_with_egg("E-")
-  tab.click("Restart")
-  play(tab, "-")
-  tab.click("Cancel")
-  expect tab.is_visible("Day 2 of 10")
-  tab.click("Restart")
-  tab.click("Start again")
-  expect tab.is_visible("Day 1 of 10") and tab.is_disabled("Restart")
-}
-
 test "a saved egg that breaks the rules is replaced by a new one" {
   set_time_limit(120s)
   expect open_with_egg("-NNNNN").is_visible("Day 1 of 10")

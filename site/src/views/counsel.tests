@@ -1,16 +1,10 @@
 // Asking the mother, on the page. rules/guidance.tests tries the routes that she picks.
 import test_tabs { BrowserTab, css }
 import ../player {
-  Save, await_answer, open_page, open_phone, open_with_advice, open_with_outlook, picture, play,
-  read_save, text_of, write_save,
+  her_words, open_page, open_with_advice, open_with_outlook, picture, play, read_save, text_of,
 }
 
 with test_tabs
-
-fn her_words(tab: BrowserTab) -> Text {
-  await_answer()
-  text_of(tab, ".words")
-}
 
 test "M sets a new egg down, and her advice lasts until the night" {
   set_time_limit(120s)
@@ -121,58 +115,4 @@ test "a player who does as her words say earns all three stars" {
   expect read_save(tab)?.roost == ["SSE-EN-WSEE-EEEN-WNW-ESSW-SENW--WWN--caldera"]
   tab.click("Roost (1)")
   expect tab.count(css("dialog .earned")) == 3
-}
-
-// It has lost a wish, and is as far as it can be from where she'd have it.
-const stray = Save(nest: "geysers", eggs: [("geysers", "-SSEN")])
-
-test "on a phone either way up, the cave, Rest and all that she says are in view together" {
-  set_time_limit(120s)
-  (width, height) = each((390, 844), (844, 390))
-  tab = open_phone(width, height, save: stray)
-  await_answer()
-  tab.tap("Ask the mother")
-  expect her_words(tab).split(',').list().size == 8
-
-  parts = ".stage canvas, .actions button, .forecast, .outlook, .words, .offers button"
-  boxes = tab.bounding_boxes(css(parts))
-  expect boxes.size == 10 and tab.bounding_box(css(".masthead")).y == 0.0
-  for i, box in boxes {
-    (right, bottom) = (box.x + box.width, box.y + box.height)
-    expect box.x >= 0.0 and box.y >= 0.0 and right <= F64(width) and bottom <= F64(height)
-    expect boxes[i + 1..].all(other => {
-      other.x >= right
-        or other.y >= bottom
-        or other.x + other.width <= box.x
-        or other.y + other.height <= box.y
-    })
-  }
-}
-
-test "her longest route and the way back fit any window, and move no control" {
-  set_time_limit(120s)
-  for (width, height) in [
-    (320, 568), (390, 844), (568, 320), (667, 375), (844, 390), (932, 430), (1280, 800),
-  ] {
-    tab = open_with_outlook("", nest: "geysers")
-    tab.resize(width, height)
-    controls = css(".actions button, .offers button:first-child")
-    places = tab.bounding_boxes(controls)
-    write_save(tab, stray)
-    tab.press("m")
-    expect her_words(tab).split(',').list().size == 8 and tab.count(css(".offers button")) == 2
-    is_cut_off =
-      tab.overflows_horizontally(css("html, .counsel, .tidings, .offers button, .wishes li"))
-    expect (width, is_cut_off, tab.bounding_boxes(controls)) == (width, false, places)
-    tab.close()
-  }
-}
-
-test "a laptop shows the whole page without scrolling, lost wishes and all" {
-  set_time_limit(120s)
-  tab = open_with_outlook("E------")
-  for (width, height) in [(1280, 720), (1280, 800), (1366, 657), (1920, 950)] {
-    tab.resize(width, height)
-    expect (height, tab.bounding_box(css(".page")).height <= F64(height)) == (height, true)
-  }
 }

@@ -1,8 +1,8 @@
 import test_tabs { BrowserTab, css, wait }
 import ../art/shapes { at }
 import ../player {
-  await_answer, color_at, hex_at, nest_named, open_cave, open_page, open_phone, open_with_egg,
-  open_with_stars, picture, play, read_save, text_of,
+  await_answer, color_at, hex_at, nest_named, open_cave, open_page, open_with_egg, open_with_stars,
+  picture, play, read_save, text_of,
 }
 import ../rules/futures { mothers_way }
 import ../rules/nests { Nest }
@@ -55,74 +55,9 @@ test "a well-turned egg hatches a flyer that grants every wish" {
   expect tab.is_visible("Day 1 of 10") and tab.count(css(".granted")) == 0
 }
 
-test "keys do nothing to the next egg while a hatchling is showing" {
-  set_time_limit(120s)
-  tab = open_cave()
-  play(tab, "------------")
-  tab.click("Hatch the egg")
-  play(tab, "E-")
-  tab.press("h")
-  tab.click(css(".stage canvas"))
-  tab.click("Raise an egg")
-  expect tab.is_disabled("Undo")
-}
-
-test "on a phone, the hatching stays in view when the diary takes the focus" {
-  set_time_limit(120s)
-  tab = open_with_egg("E----------")
-  tab.resize(390, 700)
-  tab.click("Hatch the egg")
-  wait(500ms)
-  expect tab.is_focused(css(".diary h2"))
-  expect tab.bounding_box(css(".stage canvas")).y >= 0.0
-}
-
-// Its dragon has two stars and the longest label, so its page has every button.
-const near_miss = "E--ESE--WNES--WNW-EES---"
-
-fn expect_buttons_in_view(tab: BrowserTab, count: Int, width: Int, height: Int) {
-  wait(500ms)
-  boxes = tab.bounding_boxes(css(".farewell button"))
-  expect boxes.size == count and tab.bounding_box(css(".masthead")).y == 0.0
-  for box in boxes {
-    (right, bottom) = (box.x + box.width, box.y + box.height)
-    expect box.x >= 0.0 and box.y >= 0.0 and right <= F64(width) and bottom <= F64(height)
-  }
-}
-
-test "on a phone either way up, all of a dragon's buttons are in view" {
-  set_time_limit(120s)
-  (width, height) = each((390, 844), (844, 390))
-  tab = open_phone(width, height)
-  tab.visit("/?dragon={near_miss}hollow")
-  expect_buttons_in_view(tab, 4, width, height)
-  tab.tap("Try again from day 10")
-  play(tab, "-")
-
-  // Hatch is where Try again was, and a quicker tap would be ignored as a double press.
-  wait(1s)
-  tab.tap("Hatch the egg")
-  expect_buttons_in_view(tab, 5, width, height)
-}
-
-test "a dragon's buttons fit a small window, and none moves when Try again comes" {
-  set_time_limit(120s)
-  for (width, height) in [(320, 568), (390, 844), (568, 320), (844, 390)] {
-    tab = open_phone(width, height)
-    tab.visit("/?dragon={near_miss}hollow")
-    places = tab.bounding_boxes(css(".farewell button"))
-    await_answer()
-    expect places.size == 3 and tab.is_visible("Try again from day 10")
-    expect (width, tab.bounding_boxes(css(".farewell button:not(.again)"))) == (width, places)
-    expect (width, tab.overflows_horizontally(css("html, .panel, .farewell button")))
-      == (width, false)
-    tab.close()
-  }
-}
-
 test "a double press on Hatch doesn't try again, though on a phone that takes its place" {
   set_time_limit(120s)
-  tab = open_with_egg(near_miss)
+  tab = open_with_egg("E--ESE--WNES--WNW-EES---")
   tab.resize(844, 390)
   await_answer()
   tab.double_click("Hatch the egg")

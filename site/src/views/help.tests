@@ -1,7 +1,7 @@
 // The help, against the rules. Each function here tries out what one sentence says, and returns
 // that sentence with the figures that it found. So neither words nor rules can change alone.
 import test_tabs { css }
-import ../player { open_page, text_of }
+import ../player { open_page }
 import ../rules/body { Body, Gait, adjective }
 import ../rules/cave { Cave }
 import ../rules/diary { listed }
@@ -81,7 +81,7 @@ fn on_time_and_rolls() -> Text {
   "You have {in_words(rolls_each_day.size)} days, and {in_words(rolls_each_day[0])} rolls a day."
 }
 
-// app.tests looks at the badges.
+// stage.tests looks at the badges.
 fn on_turning() -> Text {
   for direction in Direction.all {
     var pose = Pose().rolled(direction), rolls = 1
@@ -279,7 +279,7 @@ test "the help says what the rules do, and nothing else" {
   tab = open_page()
   tab.click("How to play")
 
-  // pointer.tests, app.tests and stage.tests try the controls, keys and marks that are named here.
+  // pointer.tests, keys.tests and stage.tests try the controls, keys and marks that are named here.
   expect tab.texts(css(".help section > :not(dl)")) == [
     "Roll",
     "{on_time_and_rolls()} Click a tile, drag the egg or use the arrows. {on_turning()} {on_rolling_back()}",
@@ -299,15 +299,4 @@ test "the help says what the rules do, and nothing else" {
   expect tab.texts(css(".help dt, .help dd")).join(" | ")
     == "Roll north | ↑ | Roll south | ↓ | Roll west | ← | Roll east | → | Rest for the night | R"
       + " | Hold to the lava, or set down | H | Undo | Z | Ask the mother | M"
-}
-
-// rules/advice.tests tries the advice itself.
-test "each nest shows its own advice" {
-  set_time_limit(120s)
-  tab = open_page()
-  for nest in Nest.all {
-    tab.click(css(".tools button:first-child"))
-    tab.click(nest.title)
-    expect text_of(tab, ".advice") == nest.advice
-  }
 }

@@ -1,6 +1,28 @@
 import random
+import test_tabs { css }
+import ../player { day_and_rolls, open_cave, open_page, open_with_egg, play, text_of }
 import ../rules/nests { Nest }
 import ../rules/pose { Direction }
+
+test "the forecast tells cold, wasted heat and growth apart" with test_tabs {
+  set_time_limit(120s)
+  tab = open_cave()
+  expect text_of(tab, ".forecast").starts_with("It's cold here.")
+  play(tab, "NW")
+  expect text_of(tab, ".forecast")
+    == "It's warm here, but today isn't a growth day for the right wing."
+  play(tab, "ESE")
+  expect text_of(tab, ".forecast") == "Tonight: 3 heat for the left wing."
+}
+
+test "the forecast says when the geyser underneath will sleep" with test_tabs {
+  set_time_limit(120s)
+  tab = open_with_egg("SENE", nest: "geysers")
+  expect text_of(tab, ".forecast") == "Tonight: 3 heat for the horns."
+  play(tab, "-")
+  expect text_of(tab, ".forecast")
+    == "This geyser sleeps tonight. It's cold here. Find a vent, with a forming organ underneath."
+}
 
 const warning = "This geyser sleeps tonight. "
 
@@ -46,5 +68,32 @@ test "Undo takes back what its button says" (nest: Nest, moves: List<Direction?>
   for move in moves {
     egg = (if move is some(direction) { egg.rolled(direction) } else { egg.rested() }) else continue
     expect undo_label(egg) == effect_of_undo(nest, egg)
+  }
+}
+
+test "Undo says whether it will take back a roll or a night" with test_tabs {
+  set_time_limit(120s)
+  tab = open_cave()
+  expect tab.is_disabled("Undo")
+  for (move, label) in [
+    ("E", "Undo roll"), ("-", "Undo night"), ("N", "Undo roll"), ("S", "Undo night"),
+  ] {
+    play(tab, move)
+    expect tab.texts(css(".half")) == [label, "Restart"]
+  }
+
+  tab.click("Undo night")
+  expect day_and_rolls(tab) == "Day 1 of 10 | 3 rolls left"
+  expect tab.is_enabled("Undo roll")
+}
+
+// rules/advice.tests tries the advice itself.
+test "each nest shows its own advice" with test_tabs {
+  set_time_limit(120s)
+  tab = open_page()
+  for nest in Nest.all {
+    tab.click(css(".tools button:first-child"))
+    tab.click(nest.title)
+    expect text_of(tab, ".advice") == nest.advice
   }
 }

@@ -1,5 +1,7 @@
-import test_tabs { BrowserTab, css, wait }
-import ../art/shapes { Point, at }
+// What the canvas shows of the egg and the cave. art/hatching.tests looks at the hatchling.
+import test_tabs { BrowserTab, TestColor, css, wait }
+import ../art/emblems
+import ../art/shapes { Color, Point, at }
 import ../player {
   color_at, hex_at, open_cave, open_page, open_with_egg, open_with_outlook, picture, play, text_of,
   tile,
@@ -31,6 +33,87 @@ test "the lava shows a wing that has grown, and looking costs nothing" {
   play(tab, "-")
   tab.click("Set the egg down")
   expect text_of(tab, ".rolls, .total") == before
+}
+
+test "lava glows where the map has it" {
+  set_time_limit(120s)
+  tab = open_cave()
+  wait(500ms)
+  expect color_at(tab, tile(7, 5)).r > 150 and color_at(tab, tile(1, 3)).r < 100
+}
+
+test "the lava stands still for someone who asks for less motion" {
+  set_time_limit(120s)
+  tab = open_cave()
+  tab.set_reduced_motion(true)
+  wait(500ms)
+  before = hex_at(tab, tile(7, 5))
+  wait(1s)
+  expect hex_at(tab, tile(7, 5)) == before
+}
+
+test "the shell, the badges and the compass show which way the egg lies" {
+  set_time_limit(120s)
+  tab = open_cave()
+  play(tab, "EE")
+  wait(1500ms)
+
+  // The green scales are on top now. The blue left wing faces west, and the violet right one east.
+  top = color_at(tab, tile(5, 3) + at(0.0, -14.0))
+  expect top.g > top.r + 50 and top.g > top.b + 20
+  expect hex_at(tab, tile(4, 3) + at(-38.0, -19.0)) == "62c0f7"
+  expect hex_at(tab, tile(6, 3) + at(-38.0, -19.0)) == "b795ff"
+  expect tab.attribute("Roll west", "data-tip") == "Puts the left wing underneath"
+  expect tab.attribute(css(".underneath"), "aria-label") == "Fire gland underneath"
+}
+
+// The organ whose color is on top of an egg on this tile.
+fn organ_on_top(tab: BrowserTab, column: Int, row: Int) -> Organ? {
+  // The organ's dark sign may cover either of these spots.
+  seen = [at(-18.0, -34.0), at(0.0, -20.0)].map(spot => color_at(tab, tile(column, row) + spot))
+  Organ.all.first_where(organ => seen.any(color => is_near(color, emblems.color_of(organ))))
+}
+
+// The shell's shine pales a color a little. Any two organs' colors differ by over twice this much.
+fn is_near(seen: TestColor, paint: Color) -> Bool {
+  gaps = [F64(seen.r) - paint.red, F64(seen.g) - paint.green, F64(seen.b) - paint.blue]
+  gaps.all(gap => gap.abs() < 32.0)
+}
+
+test "the egg shows the right side on top at each tile of a winding route" {
+  set_time_limit(120s)
+  tab = open_cave()
+  wait(500ms)
+  play(tab, "NESE")
+
+  // The picture is this far behind, so it catches up by a whole roll in each frame.
+  for (column, row, organ) in [(3, 2, Organ.tail), (4, 2, :right_wing), (4, 3, :fire)] {
+    wait(250ms)
+    expect organ_on_top(tab, column, row) == organ
+  }
+
+  wait(1s)
+  expect organ_on_top(tab, 5, 3) == :horns
+}
+
+test "Undo in the middle of a roll shows the egg back where it was" {
+  set_time_limit(120s)
+  tab = open_cave()
+  wait(500ms)
+  play(tab, "NES")
+  tab.press("z")
+  wait(250ms)
+  expect organ_on_top(tab, 4, 2) == :right_wing
+}
+
+test "a night shows the organ that it fed, until dawn" {
+  set_time_limit(120s)
+  tab = open_cave()
+  play(tab, "E-")
+  wait(750ms)
+  expect hex_at(tab, tile(4, 3) + at(-11.0, -80.0)) == "62c0f7"
+  wait(2s)
+  expect color_at(tab, tile(4, 3) + at(-11.0, -104.0)).b < 150
 }
 
 test "a geyser is drawn awake on just the days when it will blow" {
