@@ -1,7 +1,8 @@
-// Rolling, resting, Undo and Restart, on the page. Going back and trying again have their own
-// files.
+// Rolling, resting, Undo and Restart. Going back and trying again have their own files.
 import test_tabs { css }
-import ./player { day_and_rolls, open_cave, open_with_egg, picture, play, text_of }
+import ./player {
+  click_tile, day_and_rolls, open_cave, open_with_egg, picture, play, saved_moves, text_of,
+}
 
 with test_tabs
 
@@ -28,6 +29,17 @@ test "a refused roll says why, and leaves the egg where it was" {
   play(tab, "N")
   expect text_of(tab, ".forecast").starts_with("That's too far for today.")
   expect picture(tab).contains("column 5, row 5")
+}
+
+test "on hatching day the egg can't be rolled, and no more nights pass" {
+  set_time_limit(120s)
+  tab = open_with_egg("E----------")
+  if each(true, false) { click_tile(tab, 5, 3) } else { tab.press("up") }
+  expect text_of(tab, ".forecast") == "The egg is too close to hatching to be moved."
+  before = tab.screen()
+  tab.press("r")
+  expect tab.screen() == before and day_and_rolls(tab) == "Hatching day"
+  expect saved_moves(tab) == "E----------"
 }
 
 test "Undo takes back a night, and then the roll before it" {

@@ -114,6 +114,17 @@ pub fn on_canvas(tab: BrowserTab, point: Point) -> Point {
   point * (tab.bounding_box(css(".stage canvas")).width / 960.0)
 }
 
+pub fn point_at_tile(tab: BrowserTab, column: Int, row: Int) {
+  pixel = on_canvas(tab, tile(column, row))
+  tab.point_at(css(".stage canvas"), pixel.x, pixel.y)
+}
+
+pub fn click_tile(tab: BrowserTab, column: Int, row: Int) {
+  point_at_tile(tab, column, row)
+  tab.pointer_down()
+  tab.pointer_up()
+}
+
 pub fn color_at(tab: BrowserTab, point: Point) -> TestColor {
   pixel = on_canvas(tab, point)
   tab.color_at(css(".stage canvas"), pixel.x, pixel.y)

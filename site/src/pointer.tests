@@ -1,18 +1,14 @@
 import test_tabs { BrowserTab, css, wait }
 import ./art/shapes { Point }
 import ./player {
-  Save, await_answer, hex_at, on_canvas, open_cave, open_page, open_phone, open_with_advice,
-  open_with_outlook, picture, saved_moves, text_of, tile,
+  Save, await_answer, click_tile, hex_at, on_canvas, open_cave, open_page, open_phone,
+  open_with_advice, open_with_egg, open_with_outlook, picture, point_at_tile, saved_moves, text_of,
+  tile,
 }
 import ./rules/futures { mothers_way }
 import ./rules/nests { Nest }
 
 with test_tabs
-
-fn point_at_tile(tab: BrowserTab, column: Int, row: Int) {
-  pixel = on_canvas(tab, tile(column, row))
-  tab.point_at(css(".stage canvas"), pixel.x, pixel.y)
-}
 
 test "pointing at a tile shows the organ that a click then puts on it" {
   set_time_limit(120s)
@@ -32,6 +28,20 @@ test "a click that's too far away moves nothing" {
   tab.pointer_down()
   expect text_of(tab, ".forecast").starts_with("That's too far")
   expect picture(tab).contains("column 3, row 3")
+}
+
+test "a click on rock or lava says why it's refused, and a right click rolls nothing" {
+  set_time_limit(120s)
+  tab = open_with_egg("E-")
+  click_tile(tab, 1, 1)
+  expect text_of(tab, ".forecast") == "There's rock in the way."
+  click_tile(tab, 7, 4)
+  expect text_of(tab, ".forecast") == "Not even a dragon's egg can lie in lava."
+  point_at_tile(tab, 5, 3)
+  tab.right_click(css(".stage canvas"))
+  expect saved_moves(tab) == "E-" and picture(tab).contains("column 4, row 3,")
+  click_tile(tab, 5, 3)
+  expect saved_moves(tab) == "E-E"
 }
 
 test "the egg follows a drag round a circle, and stays when it's let go" {

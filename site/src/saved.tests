@@ -1,7 +1,7 @@
 import test_tabs { BrowserTab }
 import ./player {
-  Save, await_answer, day_and_rolls, open_cave, open_page, open_with_egg, open_with_save, picture,
-  play, save_key, saved_moves, text_of, write_save,
+  Save, await_answer, day_and_rolls, nest_named, open_cave, open_page, open_with_egg,
+  open_with_save, picture, play, read_save, save_key, saved_moves, text_of, write_save,
 }
 
 with test_tabs
@@ -44,6 +44,17 @@ test "a save that leaves out its nest or its roost opens, and is then written in
 test "a saved egg that breaks the rules is replaced by a new one" {
   set_time_limit(120s)
   expect open_with_egg("-NNNNN").is_visible("Day 1 of 10")
+}
+
+test "an unknown nest or a broken dragon in a save is passed over, and no dragon is dropped" {
+  set_time_limit(120s)
+  entries: List<Text> = ["E---hollow", "E----------hollow", "----------moon"]
+  tab = open_with_save(Save(nest: "moon", eggs: [("hollow", "E-")], roost: entries))
+  expect nest_named(tab) == "Nest 1: Warm Hollow" and tab.is_visible("Roost (1)")
+  expect day_and_rolls(tab) == "Day 2 of 10 | 4 rolls left"
+  expect picture(tab).ends_with("column 4, row 3, with its left wing underneath.")
+  play(tab, "N")
+  expect read_save(tab) == Save(eggs: [("hollow", "E-N")], roost: entries)
 }
 
 test "two tabs raise the same egg, and neither undoes the other's nights" {

@@ -1,5 +1,5 @@
 import test_tabs
-import ./player { open_page, open_with_egg, picture }
+import ./player { open_page, open_with_egg, picture, text_of }
 
 with test_tabs
 
@@ -11,6 +11,14 @@ test "a copied link shows the same dragon" {
   tab.click("Copy a link")
   expect (tab.copied() else "").ends_with("/?dragon=E----------hollow")
   expect picture(open_page(address: "/?dragon=E----------hollow")) == dragon
+}
+
+test "a link with a roll that was rolled back shows the dragon without it, and is copied so" {
+  set_time_limit(120s)
+  tab = open_page(address: "/?dragon=NSE----------hollow")
+  expect text_of(tab, ".diary h2") == "Obwick the Lopsided"
+  tab.click("Copy a link")
+  expect (tab.copied() else "").ends_with("/?dragon=E----------hollow")
 }
 
 test "a visitor leaves the player's egg and roost alone" {

@@ -1,7 +1,8 @@
 // Asking the mother, on the page. rules/guidance.tests tries the routes that she picks.
 import test_tabs { BrowserTab, css }
 import ../player {
-  her_words, open_page, open_with_advice, open_with_outlook, picture, play, read_save, text_of,
+  Save, her_words, nest_named, open_page, open_with_advice, open_with_outlook, open_with_save,
+  picture, play, read_save, text_of,
 }
 
 with test_tabs
@@ -58,6 +59,18 @@ test "it stays through a look at the lava, and a Restart that's declined" {
   tab = open_with_advice("E")
   for target in ["Hold to the lava", "Set the egg down", "Restart", "Cancel"] { tab.click(target) }
   expect her_words(tab) == "Rest here."
+}
+
+test "it stays through a visit to a dragon from another nest" {
+  set_time_limit(120s)
+  tab = open_with_save(Save(eggs: [("hollow", "E--")], roost: ["SENE----------geysers"]))
+  tab.click("Ask the mother")
+  expect her_words(tab) == "Roll east, south and east, then rest."
+  tab.click("Roost (1)")
+  tab.click(css(".gallery button"))
+  expect nest_named(tab) == "Nest 5: Geyser Field" and her_words(tab) == ""
+  tab.click("Back to my egg")
+  expect her_words(tab) == "Roll east, south and east, then rest."
 }
 
 test "another tab's roll renews her advice, and its night ends it" {

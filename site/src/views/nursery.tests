@@ -1,8 +1,21 @@
 import random
 import test_tabs { css }
-import ../player { day_and_rolls, open_cave, open_page, open_with_egg, play, text_of }
+import ../player {
+  day_and_rolls, open_cave, open_page, open_with_egg, picture, play, saved_moves, text_of,
+}
 import ../rules/nests { Nest }
 import ../rules/pose { Direction }
+
+test "the first screen says what to do, and an arrow sets the egg down and rolls it"
+    with test_tabs {
+  set_time_limit(120s)
+  tab = open_page()
+  expect text_of(tab, ".forecast")
+    == "Each organ grows on its own side of the egg. Roll that side onto a vent while it's forming."
+  tab.press("right")
+  expect picture(tab).starts_with("The cave.") and saved_moves(tab) == "E"
+  expect text_of(tab, ".forecast") == "Tonight: 3 heat for the left wing."
+}
 
 test "the forecast tells cold, wasted heat and growth apart" with test_tabs {
   set_time_limit(120s)
@@ -13,6 +26,12 @@ test "the forecast tells cold, wasted heat and growth apart" with test_tabs {
     == "It's warm here, but today isn't a growth day for the right wing."
   play(tab, "ESE")
   expect text_of(tab, ".forecast") == "Tonight: 3 heat for the left wing."
+}
+
+test "the forecast names each organ that will grow" with test_tabs {
+  set_time_limit(120s)
+  tab = open_with_egg("EEE----", nest: "narrows")
+  expect text_of(tab, ".forecast") == "Tonight: 1 heat for the horns and 2 heat for the right wing."
 }
 
 test "the forecast says when the geyser underneath will sleep" with test_tabs {
