@@ -2,8 +2,8 @@
 import json { Json }
 import test_tabs { BrowserTab, TestColor, css, open_blank_tab, wait }
 import ./art/shapes { Point, at }
-import ./rules/futures { mothers_way }
 import ./rules/nests { Nest }
+import ./rules/sample_eggs { mothers_way }
 
 pub const save_key = "dragon-egg"
 

@@ -5,8 +5,8 @@ import ./player {
   open_with_advice, open_with_egg, open_with_outlook, picture, point_at_tile, saved_moves, text_of,
   tile,
 }
-import ./rules/futures { mothers_way }
 import ./rules/nests { Nest }
+import ./rules/sample_eggs { mothers_way }
 
 with test_tabs
 

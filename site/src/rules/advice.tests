@@ -3,14 +3,10 @@
 import ./body { Body, adjective }
 import ./cave { Night, places }
 import ./egg { Egg }
-import ./handling
-import ./nests { Nest, Wish, solution }
+import ./nests { Nest, Wish }
 import ./organs { ByOrgan, Organ, grade_for }
 import ./pose { Direction, Side }
-
-fn egg_after(nest: Nest, moves: Str) -> Egg {
-  handling.replay(nest, moves) else panic("a move was refused")
-}
+import ./sample_eggs { egg_after, solution }
 
 fn warmed_sides(night: Night) -> List<Side> { Side.all.filter(side => night.heat_on(side) > 0) }
 

@@ -1,12 +1,8 @@
-import ./nests { Nest }
-
-fn egg_of(nest: Nest, moves: Str) -> Egg {
-  handling.replay(nest, moves) else panic("a move was refused")
-}
+import ./sample_eggs { egg_after }
 
 test "the diary explains one enormous wing" {
   // The egg lies on its left side over a vent of 2, from the first night to the last.
-  egg = egg_of(:ledge, "SE----------")
+  egg = egg_after(:ledge, "SE----------")
   expect name(egg).ends_with(" the Lopsided")
   expect verdict(Body.inside(egg), :left_wing) == "My left wing is enormous."
   expect explanation(egg, :left_wing)
@@ -18,7 +14,7 @@ test "the diary explains one enormous wing" {
 
 test "the diary tells a vent's heat from the lava's" {
   // On night 1 the tip faces the lava to the north, and the right side lies on a vent of 2.
-  egg = egg_of(:narrows, "EEE------")
+  egg = egg_after(:narrows, "EEE------")
   expect entry(egg, 1) == "I slept with my right wing over a vent, beside the lava. Nothing grew."
   expect entry(egg, 5).ends_with("My horns took 1 heat, and my right wing took 2 heat.")
   expect explanation(egg, :horns).contains("got 2 heat from the lava on nights 5 and 6.")
@@ -27,7 +23,7 @@ test "the diary tells a vent's heat from the lava's" {
 const flyer = "-E--NN--SEE---ES-WS-"
 
 test "each night is told as it was, on stone or a vent, and with lava or without" {
-  egg = egg_of(:hollow, flyer)
+  egg = egg_after(:hollow, flyer)
   expect List.filled_by(10, i => entry(egg, i + 1)) == [
     "I slept with my scales on cold stone. Nothing grew.",
     "I slept with my left wing over a vent. My left wing took 3 heat.",
@@ -43,15 +39,15 @@ test "each night is told as it was, on stone or a vent, and with lava or without
 }
 
 test "the weakest vent is still a vent, and a geyser is a geyser even when it sleeps" {
-  expect entry(egg_of(:hollow, "SES--------"), 8)
+  expect entry(egg_after(:hollow, "SES--------"), 8)
     == "I slept with my fire gland over a vent. My fire gland took 1 heat."
-  on_geyser = egg_of(:geysers, "EE--")
+  on_geyser = egg_after(:geysers, "EE--")
   expect entry(on_geyser, 1) == "I slept with my fire gland over a geyser. Nothing grew."
   expect entry(on_geyser, 2) == "I slept with my fire gland on a sleeping geyser. Nothing grew."
 }
 
 test "the diary explains horns that lost a night to a sleeping geyser" {
-  egg = egg_of(:geysers, "SENE----------")
+  egg = egg_after(:geysers, "SENE----------")
   expect entry(egg, 1) == "I slept with my horns over a geyser. My horns took 3 heat."
   expect entry(egg, 2) == "I slept with my horns on a sleeping geyser. Nothing grew."
   expect explanation(egg, :horns)
@@ -61,7 +57,7 @@ test "the diary explains horns that lost a night to a sleeping geyser" {
 }
 
 test "an organ's account gives a vent, a geyser and the lava in that order" {
-  egg = egg_of(:caldera, "SEE-------WN-WSES--")
+  egg = egg_after(:caldera, "SEE-------WN-WSES--")
   expect egg.heat(:horns) == 7
   expect explanation(egg, :horns)
     == "They formed at the egg's tip on days 7 to 10, and got 3 heat from a vent on night 7,"
@@ -71,7 +67,7 @@ test "an organ's account gives a vent, a geyser and the lava in that order" {
 }
 
 test "an organ's account has each source of its heat" {
-  egg = egg_of(:hollow, flyer)
+  egg = egg_after(:hollow, flyer)
   expect explanation(egg, :fire)
     == "It formed at the egg's front on days 8 to 10, and got 3 heat from a vent on night 10,"
       + " and 1 heat from the lava on night 9."

@@ -1,7 +1,8 @@
 import ./body { Body }
-import ./futures { egg_after, every_body, mothers_way, strayed }
+import ./futures { every_body }
 import ./handling
 import ./pose { Direction }
+import ./sample_eggs { egg_after, mothers_way, strayed }
 
 // As on the page, the havens are found in the morning, and the route from where the egg lies.
 fn advice(nest: Nest, egg: Egg) -> Route {
@@ -67,7 +68,8 @@ fn plain_routes(egg: Egg, rolls: List<Direction>) -> List<(List<Direction>, Egg)
   found
 }
 
-// The ticket's rule, word for word.
+// Of the routes after which a night's rest leaves the best as it is, the one that gives the most
+// heat tonight, then the shortest, and then the first by north, east, south and west.
 fn plain_advice(nest: Nest, egg: Egg) -> List<Direction>? {
   best = plain_best(nest, egg)
   var choices = List<(Int, Int, List<Int>, List<Direction>)>()

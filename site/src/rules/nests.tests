@@ -1,16 +1,7 @@
-import ./handling
-
-pub table solution(nest: Nest) -> Str {
-  :hollow  => "-E--NN--SEE---ES-WS-"
-  :ledge   => "-SE----SEE-EENN-WSEN---"
-  :pools   => "--E-NWW-WW----E--"
-  :narrows => "-SENE-E----EES-EN-WSSE--"
-  :geysers => "SENE-SWSE-WNEN---WS-E-WWWS-EEE-WWW-"
-  :caldera => "ESE-SEE--ESWN-WWN---SWNE--SEE-"
-}
+import ./sample_eggs { egg_after, solution }
 
 fn wishes_granted_by(nest: Nest, moves: Str) -> Int {
-  egg = handling.replay(nest, moves) else panic("a move was refused")
+  egg = egg_after(nest, moves)
   expect egg.is_ready()
   nest.wishes_granted(Body.inside(egg))
 }

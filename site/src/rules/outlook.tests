@@ -1,4 +1,5 @@
-import ./futures { egg_after, every_body, strayed }
+import ./futures { every_body }
+import ./sample_eggs { egg_after, strayed }
 
 fn outlook_after(nest: Nest, moves: Str) -> (Int, List<Text>) {
   outlook = outlooks(nest, [egg_after(nest, moves)])[0]

@@ -1,5 +1,4 @@
-import ./handling
-import ./nests { solution }
+import ./sample_eggs { egg_after, solution }
 
 test recipe {
   :hollow, :gait(:fly)                  => "Both wings 4–6, tail 1+, horns 0–6"
@@ -11,9 +10,7 @@ test recipe {
   :ledge, :organ(:left_wing, :enormous) => "Needs 7+ heat"
 }
 
-fn body_after(nest: Nest, moves: Str) -> Body {
-  Body.inside(handling.replay(nest, moves) else panic("a move was refused"))
-}
+fn body_after(nest: Nest, moves: Str) -> Body { Body.inside(egg_after(nest, moves)) }
 
 test "the hint for flying warns of horns, since good wings and a tail aren't enough" {
   (nest, moves) =

@@ -1,5 +1,6 @@
-import ./futures { every_body, wandered }
+import ./futures { every_body }
 import ./model { egg_in_random_cave }
+import ./sample_eggs { wandered }
 
 test "in any cave, the search finds what trying every move finds" (seed: u32, wishes: [Wish; 2]) {
   set_time_limit(120s)

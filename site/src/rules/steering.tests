@@ -1,6 +1,6 @@
-import ./futures { egg_after, wandered }
 import ./handling
 import ./nests { Nest }
+import ./sample_eggs { egg_after, wandered }
 
 // The handling after a drag straight to a tile, whose column and row count from 1.
 fn after_jump(nest: Nest, moves: Str, column: Int, row: Int) -> Text? {

@@ -4,8 +4,8 @@ import ../player {
   await_answer, color_at, hex_at, nest_named, open_cave, open_page, open_with_egg, open_with_stars,
   picture, play, read_save, text_of,
 }
-import ../rules/futures { mothers_way }
 import ../rules/nests { Nest }
+import ../rules/sample_eggs { mothers_way }
 
 with test_tabs
 

@@ -6,13 +6,14 @@ import ../rules/body { Body, Gait, adjective }
 import ../rules/cave { Cave }
 import ../rules/diary { listed }
 import ../rules/egg { Egg }
-import ../rules/futures { egg_after, every_body }
+import ../rules/futures { every_body }
 import ../rules/guidance
 import ../rules/handling
 import ../rules/nests { Nest }
 import ../rules/organs { ByOrgan, Calendar, Days, Grade, Organ, grade_for }
 import ../rules/outlook { day_to_go_back_to, night_that_lost, outlooks }
 import ../rules/pose { Direction, Pose, Side }
+import ../rules/sample_eggs { egg_after }
 
 with test_tabs
 

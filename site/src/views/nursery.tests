@@ -5,6 +5,7 @@ import ../player {
 }
 import ../rules/nests { Nest }
 import ../rules/pose { Direction }
+import ../rules/sample_eggs { egg_after }
 
 test "the first screen says what to do, and an arrow sets the egg down and rolls it"
     with test_tabs {
@@ -61,9 +62,7 @@ test "the forecast warns of a sleeping geyser just when the coming night is lost
   expect forecast(egg) == "Something is tapping on the shell."
 }
 
-fn forecast_after(moves: Str) -> Text {
-  forecast(handling.replay(:geysers, moves) else panic("a move was refused"))
-}
+fn forecast_after(moves: Str) -> Text { forecast(egg_after(:geysers, moves)) }
 
 test "the forecast goes on after the warning, and has none on hatching day" {
   expect forecast_after("SENE-SS------") == "{warning}Tonight: 1 heat for the fire gland."
@@ -73,7 +72,7 @@ test "the forecast goes on after the warning, and has none on hatching day" {
 // The button's words for what Undo does to this egg, going by the day and the trail.
 fn effect_of_undo(nest: Nest, egg: Egg) -> Str {
   moves = handling.without_last_move(handling.write(egg))
-  undone = handling.replay(nest, moves) else panic("a move was refused")
+  undone = egg_after(nest, moves)
   if undone == egg { return "Undo" }
   if undone.rested() == egg { return "Undo night" }
   expect undone.nights == egg.nights and undone.trail == egg.trail[..egg.trail.size - 1]
