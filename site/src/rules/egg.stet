@@ -1,6 +1,7 @@
 // An egg in a cave, through the ten days until it hatches. Each day it's rolled a little way, and
 // then it rests for the night.
 import ./cave { Cave, Heat, Night, Place }
+import ./moves
 import ./organs { Calendar, Organ, heat_on_side_during }
 import ./pose { Direction, Pose }
 import ./retracing
@@ -204,7 +205,7 @@ pub data Route { rolls: List<Direction>, end: Egg }
 // The shortest route to each way that the egg can lie today. It may begin by going back. Shorter
 // ones come first, and then they go by the first roll that differs: north, east, south, west.
 pub fn Egg.routes(self) -> List<Route> {
-  claim every route in result { retracing.rolled_along(self, route.rolls) == route.end }
+  claim every route in result { moves.rolled_along(self, route.rolls) == route.end }
 
   // None is left out, since no roll leads off the list.
   claim ends_at(result, self)
@@ -212,7 +213,7 @@ pub fn Egg.routes(self) -> List<Route> {
 
   var found: List<Route> = [Route { rolls: [], end: self }], next = 0
   while found.get(next) is some(route) {
-    invariant every other in found { retracing.rolled_along(self, other.rolls) == other.end }
+    invariant every other in found { moves.rolled_along(self, other.rolls) == other.end }
     invariant every other in found {
       if other.rolls.last() is some(last) and other.end.rolled(last.opposite()) is some(before) {
         ends_at(found, before)
@@ -223,11 +224,11 @@ pub fn Egg.routes(self) -> List<Route> {
 
     prove every way: Direction {
       if route.end.rolled(way) is some(end) {
-        retracing.rolled_along(self, route.rolls + [way]) == end
+        moves.rolled_along(self, route.rolls + [way]) == end
           and end.rolled(way.opposite()) == route.end
       }
     } by {
-      retracing.one_more_roll(self, route.rolls, route.end, way)
+      moves.one_more_roll(self, route.rolls, route.end, way)
       if route.end.rolled(way) is some(end) {
         retracing.trying_a_route_costs_nothing(route.end, [way], end)
       }

@@ -150,9 +150,9 @@ pub proof fn roll_survives_saving(start: Egg, egg: Egg, direction: Direction, ne
 
 pub fn without_last_move(handling: Str) -> Text { handling.first_bytes(max(handling.size - 1, 0)) }
 
-pub type Move = roll | night
+pub type MoveKind = roll | night
 
-pub fn last_move(handling: Str) -> Move? {
+pub fn last_move(handling: Str) -> MoveKind? {
   symbol = try handling.bytes.last()
   if symbol == '-' { :night } else { :roll }
 }

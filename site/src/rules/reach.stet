@@ -2,9 +2,10 @@
 // The search and the mother are proved against these. Nothing here runs.
 import ./body { Body }
 import ./egg { Egg }
+import ./moves { Move, handled }
 import ./nests { Nest, Wish }
 import ./pose { Direction }
-import ./retracing { Move, handled, trying_a_route_costs_nothing }
+import ./retracing { trying_a_route_costs_nothing }
 
 // This list has no limit on its length.
 pub spec data Play { moves: List<Move> }

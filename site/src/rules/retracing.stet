@@ -2,18 +2,8 @@
 // and its nights. pose.stet proves it of a bare pose. Nothing here runs.
 import ./cave { Cave, Place }
 import ./egg { Egg }
+import ./moves { Move, handled, one_more_roll, rolled_along }
 import ./pose { Direction, after, rolling_back_restores, way_back }
-
-pub type Move = roll(Direction) | rest
-
-// The egg after some moves, or none if one of them is refused.
-pub spec fn handled(egg: Egg, moves: [Move]) -> Egg? {
-  first = moves.first() else return egg
-  match first {
-    :roll(direction) => handled(try egg.rolled(direction), moves[1..])
-    :rest => handled(try egg.rested(), moves[1..])
-  }
-}
 
 spec fn path_of(moves: [Move]) -> [Direction] {
   first = moves.first() else return []
@@ -96,21 +86,6 @@ pub proof fn way_back_stays_open(egg: Egg, out: [Move], there: Egg) {
 
   egg_follows_path(egg, out, there)
   way_back_leads_home(egg.cave, egg.place, path_of(out), there.place)
-}
-
-pub spec fn rolled_along(egg: Egg, path: [Direction]) -> Egg? {
-  first = path.first() else return egg
-  rolled_along(try egg.rolled(first), path[1..])
-}
-
-pub proof fn one_more_roll(egg: Egg, path: [Direction], there: Egg, last: Direction) {
-  require rolled_along(egg, path) == there
-
-  claim rolled_along(egg, path + [last]) == there.rolled(last)
-
-  if path.size > 0 and egg.rolled(path[0]) is some(next) {
-    one_more_roll(next, path[1..], there, last)
-  }
 }
 
 // Within a day, the way back is never refused, and it restores the whole egg, with its rolls.

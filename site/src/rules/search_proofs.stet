@@ -1,8 +1,9 @@
 // Proofs that the search's positions and shortcuts lose nothing. Nothing here runs.
 part of search
 
+import ./moves { Move }
 import ./reach { Play, can_hatch, grants_all, hatched, move_adds_no_future, ready_egg_can_hatch }
-import ./retracing { Move, trying_a_route_costs_nothing }
+import ./retracing { trying_a_route_costs_nothing }
 
 // The search, without its shortcuts.
 spec fn is_winnable(quest: Quest, at: Position) -> Bool {

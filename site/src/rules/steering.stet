@@ -1,8 +1,9 @@
 // Which rolls the player means by pointing at a tile.
 import ./cave { Place }
 import ./egg { Egg, Route }
+import ./moves { rolled_along }
 import ./pose { Direction }
-import ./retracing { rolled_along, trying_a_route_costs_nothing }
+import ./retracing { trying_a_route_costs_nothing }
 
 // The rolls that a click on a tile makes. `advice` is the mother's route, while it shows.
 pub fn click_route(egg: Egg, advice: Route?, tile: Place) -> List<Direction>? {
