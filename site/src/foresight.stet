@@ -3,11 +3,12 @@
 // taken for another egg's.
 import worker
 import ./game
-import ./rules/egg { Egg, Route }
+import ./rules/egg { Egg }
 import ./rules/guidance
 import ./rules/handling
 import ./rules/nests { Nest }
 import ./rules/outlook { Outlook, outlooks }
+import ./rules/routing { Route }
 
 // No roll changes an outlook, so a morning's holds all day.
 data Morning { nest: Nest, moves: Text }

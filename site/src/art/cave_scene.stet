@@ -2,9 +2,10 @@
 import browser
 import math { pi }
 import ../rules/cave { Place }
-import ../rules/egg { Egg, Route }
+import ../rules/egg { Egg }
 import ../rules/organs { Organ }
 import ../rules/pose { Direction, after }
+import ../rules/routing { Route }
 import ./emblems
 import ./mother
 import ./nightfall

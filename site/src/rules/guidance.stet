@@ -1,10 +1,11 @@
 // The route that the mother gives when she's asked. Choosing where to rest is slow, and holds all
 // day. The way there is quick to find, from wherever the egg has rolled.
 import ./diary { listed }
-import ./egg { Egg, Route }
+import ./egg { Egg }
 import ./nests { Nest }
 import ./organs { Organ }
 import ./outlook { outlooks }
+import ./routing { Route, routes_from }
 
 part guidance_proofs
 
@@ -34,7 +35,7 @@ fn keeping_best(nest: Nest, egg: Egg) -> List<Egg> {
   claim not result.is_empty()
   claim every there: Egg { result.has(there) == keeps_best(nest, egg, there) }
 
-  routes = egg.routes()
+  routes = routes_from(egg)
   mornings = routes.map(route => route.end.rested() else panic("no roll makes an egg ready"))
   bests = outlooks(nest, mornings).map(outlook => outlook.best)
 
@@ -60,7 +61,7 @@ pub fn route_to_nearest(egg: Egg, havens: [Egg]) -> Route? {
 
   claim (result is none) == every haven in havens { not can_roll_to(egg, haven) }
 
-  routes = egg.routes()
+  routes = routes_from(egg)
   proof routes_reach_all(egg, routes)
   routes.first_where(route => havens.has(route.end))
 }

@@ -2,11 +2,11 @@
 part of guidance
 
 import ./body { Body }
-import ./egg { ends_at, leads_only_to }
 import ./moves { Move, rolled_along }
 import ./pose { Direction }
 import ./reach { Play, can_hatch, hatched, is_best, move_adds_no_future, roll_changes_no_future }
 import ./retracing { trying_a_route_costs_nothing }
+import ./routing { ends_at, leads_only_to }
 import ./steering { click_route }
 
 // This list has no limit on its length.

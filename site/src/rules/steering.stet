@@ -1,16 +1,17 @@
 // Which rolls the player means by pointing at a tile.
 import ./cave { Place }
-import ./egg { Egg, Route }
+import ./egg { Egg }
 import ./moves { rolled_along }
 import ./pose { Direction }
 import ./retracing { trying_a_route_costs_nothing }
+import ./routing { Route, route_to, routes_from }
 
 // The rolls that a click on a tile makes. `advice` is the mother's route, while it shows.
 pub fn click_route(egg: Egg, advice: Route?, tile: Place) -> List<Direction>? {
   claim if advice is some(hers) and hers.end.place == tile { result == hers.rolls }
-  claim if advice?.end.place != tile { result == egg.route_to(tile) }
+  claim if advice?.end.place != tile { result == route_to(egg, tile) }
 
-  if advice is some(hers) and hers.end.place == tile { hers.rolls } else { egg.route_to(tile) }
+  if advice is some(hers) and hers.end.place == tile { hers.rolls } else { route_to(egg, tile) }
 }
 
 // The rolls that follow a drag to a tile, or none if the egg stays where it is.
@@ -35,7 +36,7 @@ pub fn drag_route(egg: Egg, pointer: Place) -> List<Direction>? {
 
   // The egg catches up by going only back along today's trail, or else only onward from it.
   if route_back_to(egg, pointer) is some(rolls) { return rolls }
-  onward = egg.routes().filter(route => route.end.trail.starts_with(egg.trail))
+  onward = routes_from(egg).filter(route => route.end.trail.starts_with(egg.trail))
   onward.first_where(route => route.end.place == pointer)?.rolls
 }
 

@@ -13,6 +13,7 @@ import ../rules/nests { Nest }
 import ../rules/organs { ByOrgan, Calendar, Days, Grade, Organ, grade_for }
 import ../rules/outlook { day_to_go_back_to, night_that_lost, outlooks }
 import ../rules/pose { Direction, Pose, Side }
+import ../rules/routing { routes_from }
 import ../rules/sample_eggs { egg_after }
 
 with test_tabs
@@ -214,7 +215,7 @@ fn on_the_outlook() -> Text {
   (before, after) = (egg_after(:hollow, "E--ESE--WNES--WNW-N-"), egg_after(:hollow, late_slip))
   expect outlooks(:hollow, [before, after]).map(outlook => outlook.best) == [3, 2]
   expect most_granted(before) == 3 and most_granted(after) == 2
-  expect before.routes().all(route => most_granted(route.end) == 3)
+  expect routes_from(before).all(route => most_granted(route.end) == 3)
   "The outlook gives the most wishes that one dragon from this egg can still grant."
     + " Only a night can lower it, and never a roll."
 }
@@ -239,7 +240,7 @@ fn on_asking() -> Text {
   var egg = egg_after(:hollow, "E--ESE--WNES--WNW-N-")
   while not egg.is_ready() {
     hers = guidance.route_to_nearest(egg, guidance.havens(:hollow, egg)) else panic("she has none")
-    good = egg.routes().filter(route => most_granted(route.end.rested() else egg) == 3)
+    good = routes_from(egg).filter(route => most_granted(route.end.rested() else egg) == 3)
     merits = good.map(route => {
       (Organ.all.sum(organ => Int(route.end.intake_tonight(organ))), -route.rolls.size)
     })

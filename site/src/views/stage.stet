@@ -9,8 +9,9 @@ import ../game
 import ../motion
 import ../pointer
 import ../rules/diary
-import ../rules/egg { Egg, Route }
+import ../rules/egg { Egg }
 import ../rules/organs { Organ }
+import ../rules/routing { Route }
 
 live description = match game.scene {
   :cave => describe_cave(game.egg, foresight.advice)
