@@ -5,12 +5,7 @@ import ./egg { Egg }
 import ./handling
 import ./organs { Days, Organ, heat_on_side_during }
 import ./pose { Direction, Side }
-
-// Joins words as in "1, 2 and 3".
-pub fn listed(words: [Text]) -> Text {
-  last = words.last() else return ""
-  if words.size == 1 { last } else { "{words[..words.size - 1].join(", ")} and {last}" }
-}
+import ./wording { listed }
 
 // An account gives the sources in this order.
 table Source | label: Str {

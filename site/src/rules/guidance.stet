@@ -1,11 +1,11 @@
 // The route that the mother gives when she's asked. Choosing where to rest is slow, and holds all
 // day. The way there is quick to find, from wherever the egg has rolled.
-import ./diary { listed }
 import ./egg { Egg }
 import ./nests { Nest }
 import ./organs { Organ }
 import ./outlook { outlooks }
 import ./routing { Route, routes_from }
+import ./wording { listed }
 
 part guidance_proofs
 

@@ -4,7 +4,6 @@ import test_tabs { css }
 import ../player { open_page }
 import ../rules/body { Body, Gait, adjective }
 import ../rules/cave { Cave }
-import ../rules/diary { listed }
 import ../rules/egg { Egg }
 import ../rules/futures { every_body }
 import ../rules/guidance
@@ -15,6 +14,7 @@ import ../rules/outlook { day_to_go_back_to, night_that_lost, outlooks }
 import ../rules/pose { Direction, Pose, Side }
 import ../rules/routing { routes_from }
 import ../rules/sample_eggs { egg_after }
+import ../rules/wording { listed }
 
 with test_tabs
 

@@ -1,10 +1,10 @@
 // The panel beside the cave: what day it is, what tonight will bring, and the controls.
 import icons { Icon }
 import ../game
-import ../rules/diary { listed }
 import ../rules/egg { Egg, Refusal, days_to_hatch }
 import ../rules/handling
 import ../rules/organs { Organ }
+import ../rules/wording { listed }
 import ./calendar { Calendar }
 import ./compass { Compass }
 
