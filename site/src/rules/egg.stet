@@ -121,15 +121,6 @@ pub fn Egg.rolled(self, direction: Direction) -> Egg? {
   egg
 }
 
-// The egg is never stranded: any roll can be rolled back, even the last one of the day.
-pub proof fn any_roll_can_be_rolled_back(egg: Egg, direction: Direction) {
-  claim if egg.rolled(direction) is some(there) {
-    there.rolled(direction.opposite()) is some(back)
-      and back.pose == egg.pose
-      and back.place == egg.place
-  }
-}
-
 // The night that the egg will have if it's left where it is.
 pub fn Egg.tonight(self) -> Night {
   claim result.place == @place and result.pose == @pose

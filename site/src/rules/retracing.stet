@@ -88,7 +88,8 @@ pub proof fn way_back_stays_open(egg: Egg, out: [Move], there: Egg) {
   way_back_leads_home(egg.cave, egg.place, path_of(out), there.place)
 }
 
-// Within a day, the way back is never refused, and it restores the whole egg, with its rolls.
+// Within a day, the way back is never refused, and it restores the whole egg, with its rolls. So
+// the egg is never stranded, even by the last roll of the day.
 pub proof fn trying_a_route_costs_nothing(egg: Egg, path: [Direction], there: Egg) {
   require rolled_along(egg, path) == there
 
