@@ -66,13 +66,16 @@ view Page() {
       </div>
       if game.scene is :hatched(dragon) {
         <DiaryPage dragon={dragon}/>
-        <Wishes nest={dragon.nest} body={dragon.body()} history={foresight.history}/>
       } else {
         <CaveMap map={game.egg.cave}/>
         <Counsel/>
         <Nursery/>
-        <Wishes nest={game.nest} body={Body.inside(game.egg)} history={foresight.history}/>
       }
+      <Wishes
+        nest={game.shown_nest}
+        body={Body.inside(game.shown_egg)}
+        history={foresight.history}
+      />
     </main>
     <ConfirmDialog/>
     <ToastList/>

@@ -11,20 +11,14 @@ import ./rules/outlook { Outlook, outlooks }
 import ./rules/routing { Route }
 
 // No roll changes an outlook, so a morning's holds all day.
-data Morning { nest: Nest, moves: Text }
-
-fn Morning.egg(self) -> Egg {
-  handling.replay(@nest, @moves) else panic("these moves were allowed before")
-}
+data Morning { nest: Nest, day: Int, moves: Text }
 
 fn mornings_of(nest: Nest, egg: Egg) -> List<Morning> {
-  handling.mornings(handling.write(egg)).map(moves => Morning { nest, moves })
+  moves = handling.mornings(handling.write(egg))
+  List.filled_by(moves.size, i => Morning { nest, day: i + 1, moves: moves[i] })
 }
 
-live mornings = match game.scene {
-  :hatched(dragon) => mornings_of(dragon.nest, dragon.egg)
-  :cave | :candling => mornings_of(game.nest, game.egg)
-}
+live mornings = mornings_of(game.shown_nest, game.shown_egg)
 
 var known = Map<Morning, Outlook>()
 
@@ -43,7 +37,7 @@ task look_ahead {
 
   missing = @mornings.filter(morning => not @known.has(morning))
   nest = missing.first()?.nest else return
-  eggs = missing.map(morning => morning.egg())
+  eggs = missing.map(morning => handling.on_morning(nest, game.shown_egg, morning.day))
 
   // If the worker's script can't be loaded, a short stall is better than no answer.
   found = await worker.run(() => outlooks(nest, eggs)) else outlooks(nest, eggs)
@@ -71,7 +65,7 @@ task find_havens {
   restart on @asked_about
 
   morning = @asked_about else return
-  (nest, egg) = (morning.nest, morning.egg())
+  (nest, egg) = (morning.nest, handling.on_morning(morning.nest, game.egg, morning.day))
   found = await worker.run(() => guidance.havens(nest, egg)) else guidance.havens(nest, egg)
   @havens = (morning, found)
 }

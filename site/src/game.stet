@@ -19,6 +19,11 @@ pub var nest = saved.latest_nest()
 pub var egg = saved.egg_in(@nest)
 pub var scene = first_scene(@egg)
 
+// What the page is about: the dragon that's showing, or else the player's own egg. A dragon from
+// the roost or a link needn't be from the nest where the player is.
+pub live shown_nest = if @scene is :hatched(dragon) { dragon.nest } else { @nest }
+pub live shown_egg = if @scene is :hatched(dragon) { dragon.egg } else { @egg }
+
 // Why the latest move was refused, if it was.
 pub var refusal: Refusal? = none
 
@@ -77,7 +82,7 @@ fn roll_along(route: [Direction]) {
     sound.roll()
   }
 
-  finish_move(seen)
+  save(seen)
 }
 
 pub fn rest() {
@@ -86,7 +91,7 @@ pub fn rest() {
   @egg.rest() catch _ { return }
   motion.show_night()
   sound.night(Organ.all.sum(organ => @egg.intake_on(organ, @egg.nights.size)))
-  finish_move(seen)
+  save(seen)
 }
 
 // The nest gets a new egg at once, so the same one can't hatch twice.
@@ -106,7 +111,10 @@ pub fn visit(chosen: Nest) {
   @nest = chosen
   @egg = saved.egg_in(chosen)
   show(first_scene(@egg))
-  finish_move(@egg)
+
+  // Nothing has moved, but a save also records which nest to open next time, and finds out whether
+  // another tab has changed its egg.
+  save(@egg)
 }
 
 pub action start_over() {
@@ -125,7 +133,7 @@ pub action start_over() {
 // app.stet claims when this may be called.
 pub fn discard_egg(seen: Egg) {
   @question = none
-  go_back_to("", seen)
+  rewind_to(@nest.new_egg(), seen)
 }
 
 pub action go_back(day: Int) {
@@ -143,7 +151,7 @@ pub action go_back(day: Int) {
 
 // app.stet claims when this may be called, too.
 pub fn discard_days_from(day: Int, seen: Egg) {
-  go_back_to(handling.mornings(handling.write(seen))[day - 1], seen)
+  rewind_to(handling.on_morning(@nest, seen, day), seen)
 }
 
 pub action try_again(dragon: Hatchling, day: Int) {
@@ -170,23 +178,24 @@ pub fn replace_egg(chosen: Nest, seen: Egg, replacement: Egg) {
   @nest = chosen
   @egg = replacement
   @question = none
-  finish_move(seen)
+  save(seen)
 
   // This comes last, since the nest may have turned out to hold another tab's egg.
   show(first_scene(@egg))
 }
 
-pub fn undo() {
-  go_back_to(handling.without_last_move(handling.write(@egg)), @egg)
-}
+pub fn undo() { rewind_to(handling.before_last_move(@nest, @egg), @egg) }
 
-fn go_back_to(moves: Str, seen: Egg) {
-  @egg = handling.replay(@nest, moves) else panic("these moves were allowed before")
+// Undo, Restart and going back each jump to an earlier egg, with no animation.
+fn rewind_to(earlier: Egg, seen: Egg) {
+  @egg = earlier
   motion.settle()
-  finish_move(seen)
+  save(seen)
 }
 
-fn finish_move(seen: Egg) {
+// `seen` is the egg that the player acted on. If another tab has changed that since, its egg is
+// kept in place of this one.
+fn save(seen: Egg) {
   @refusal = none
   if saved.keep_egg(@nest, seen, @egg) { return drop_old_question() }
   catch_up()

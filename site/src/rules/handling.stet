@@ -99,6 +99,11 @@ pub fn replay(nest: Nest, handling: Str) -> Egg? {
   egg
 }
 
+// Replays the first part of an egg's own handling.
+fn replay_own(nest: Nest, moves: Str) -> Egg {
+  replay(nest, moves) else panic("these moves were allowed before")
+}
+
 // An egg from this nest as it was on the morning of a day, before any of that day's rolls.
 pub fn on_morning(nest: Nest, egg: Egg, day: Int) -> Egg {
   require 1 <= day <= egg.day()
@@ -111,7 +116,7 @@ pub fn on_morning(nest: Nest, egg: Egg, day: Int) -> Egg {
   }
 
   moves = mornings(write(egg))[day - 1]
-  then = replay(nest, moves) else panic("these moves were allowed before")
+  then = replay_own(nest, moves)
   proof if survives_saving(nest.new_egg(), egg) {
     going_back_keeps_the_past(nest.new_egg(), written(egg), egg, day - 1, moves.bytes)
   }
@@ -149,6 +154,11 @@ pub proof fn roll_survives_saving(start: Egg, egg: Egg, direction: Direction, ne
 }
 
 pub fn without_last_move(handling: Str) -> Text { handling.first_bytes(max(handling.size - 1, 0)) }
+
+// The egg that Undo gives.
+pub fn before_last_move(nest: Nest, egg: Egg) -> Egg {
+  replay_own(nest, without_last_move(write(egg)))
+}
 
 pub type MoveKind = roll | night
 

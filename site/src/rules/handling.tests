@@ -44,7 +44,7 @@ test "Undo goes back through every night, and every roll that still stands" (
   }
 
   while earlier.pop() is some(before) {
-    expect replay(nest, without_last_move(write(egg))) == before
+    expect before_last_move(nest, egg) == before
     egg = before
   }
 }

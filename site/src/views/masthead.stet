@@ -12,14 +12,11 @@ type Dialog = nests | roost | help
 pub view Masthead() {
   var open: Dialog? = none
 
-  // A dragon from the roost or a link needn't be from the nest where the player is.
-  live nest = if game.scene is :hatched(dragon) { dragon.nest } else { game.nest }
-
   <header class="masthead">
     <h1>"Turning the Dragon Egg"</h1>
     <div class="tools">
       <button class="ghost" data-tip="Choose a nest" on.click={@open = :nests}>
-        <Icon name={icons.map}/>"Nest {Int(@nest) + 1}: {@nest.title}"
+        <Icon name={icons.map}/>"Nest {Int(game.shown_nest) + 1}: {game.shown_nest.title}"
       </button>
       <button class="ghost" on.click={@open = :roost}>
         <Icon name={icons.mountain}/>"Roost ({saved.roost.size})"

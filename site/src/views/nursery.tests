@@ -71,8 +71,7 @@ test "the forecast goes on after the warning, and has none on hatching day" {
 
 // The button's words for what Undo does to this egg, going by the day and the trail.
 fn effect_of_undo(nest: Nest, egg: Egg) -> Str {
-  moves = handling.without_last_move(handling.write(egg))
-  undone = egg_after(nest, moves)
+  undone = handling.before_last_move(nest, egg)
   if undone == egg { return "Undo" }
   if undone.rested() == egg { return "Undo night" }
   expect undone.nights == egg.nights and undone.trail == egg.trail[..egg.trail.size - 1]
