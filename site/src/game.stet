@@ -31,11 +31,10 @@ pub var refusal: Refusal? = none
 var question: (Nest, Int)? = none
 
 pub live has_asked = @question is not none
-pub live is_untouched = handling.write(@egg).is_empty()
 
 // A new egg is held to the lava first, to see what it needs.
 fn first_scene(found: Egg) -> Scene {
-  if handling.write(found).is_empty() { :candling } else { :cave }
+  if found.is_untouched() { :candling } else { :cave }
 }
 
 fn show(next: Scene) {
@@ -162,7 +161,7 @@ pub action try_again(dragon: Hatchling, day: Int) {
   // A nest holds one egg, and the player may be raising another there.
   seen = saved.egg_in(dragon.nest)
   earlier = handling.on_morning(dragon.nest, dragon.egg, day)
-  if handling.write(seen).is_empty()
+  if seen.is_untouched()
       or seen == earlier
       or await dialog.confirm(
         "Replace your egg in {dragon.nest.title}?",

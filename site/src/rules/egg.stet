@@ -42,6 +42,8 @@ pub fn Egg.new(cave: Cave, calendar: Calendar) -> Egg {
 
 pub fn Egg.day(self) -> Int { @nights.size + 1 }
 
+pub fn Egg.is_untouched(self) -> Bool { @nights.is_empty() and @trail.is_empty() }
+
 pub fn Egg.is_ready(self) -> Bool {
   claim result == (@nights.size == 10)
 

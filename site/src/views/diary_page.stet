@@ -20,7 +20,7 @@ pub view DiaryPage(dragon: Hatchling) {
       <button on.click={sharing.copy_link(dragon)}><Icon name={icons.link}/>"Copy a link"</button>
       <button on.click={game.visit(game.nest)}>
         <Icon name={icons.egg}/>
-        if game.is_untouched { "Raise an egg" } else { "Back to my egg" }
+        if game.egg.is_untouched() { "Raise an egg" } else { "Back to my egg" }
       </button>
       if Nest.all.get(Int(dragon.nest) + 1) is some(next) and saved.stars(dragon.nest) > 0 {
         <button class="primary" on.click={game.visit(next)}>

@@ -49,7 +49,7 @@ live is_held = game.scene == :candling
 
 live message: Text = if game.refusal is some(refusal) {
   apology(refusal)
-} else if @is_held and game.is_untouched {
+} else if @is_held and game.egg.is_untouched() {
   welcome
 } else {
   forecast(game.egg)
@@ -96,14 +96,14 @@ view Controls() {
       </button>
       <button
         class="half"
-        disabled={game.is_untouched}
+        disabled={game.egg.is_untouched()}
         data-tip="Take back a roll or a night"
         data-tip-keys="Z"
         on.click={game.undo()}
       >
         <Icon name={icons.undo_2}/>{undo_label(game.egg)}
       </button>
-      <button class="half" disabled={game.is_untouched} on.click={game.start_over()}>
+      <button class="half" disabled={game.egg.is_untouched()} on.click={game.start_over()}>
         "Restart"
       </button>
     </div>
