@@ -57,7 +57,8 @@ view Page() {
   <div
     class="page dark"
     on.keydown={keys.press(event)}
-    on.pointerup={pointer.note_other_press(event)}
+    on.mount={pointer.listen_for_pinches()}
+    on.pointerup={pointer.lift_on_page(event)}
   >
     <Masthead/>
     <main>

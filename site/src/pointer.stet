@@ -1,4 +1,18 @@
-// Rolling the egg by pointing at a tile, or by dragging it there.
+// Rolling the egg by pointing at a tile, or by dragging it there. The life of a press on the cave:
+//
+// 1. It lands (`press`). If it joins another finger, or ends a double press that began elsewhere,
+//    it's ignored. On a held egg it only sets that down. A mouse on any tile but the egg's clicks
+//    at once. Any other press is undecided, since a finger may be the start of a pinch, and a press
+//    on the egg may be the start of a drag, which doesn't follow the mother.
+// 2. It may leave its tile (`move`). From then on it's a drag, and the egg follows it.
+// 3. It's let go (`lift`). If it's still undecided, it was a click.
+//
+// It ends with no click if the browser takes it away (`abandon`), or if a second finger lands while
+// it's undecided. Until it ends, the cave heeds no other pointer.
+//
+// Those four are the canvas's handlers. `Page` adds the two things that may happen off the canvas:
+// a second finger (`listen_for_pinches`), and the first half of a double press (`lift_on_page`).
+import browser
 import ./art/shapes { Point, at }
 import ./art/terrain
 import ./foresight
@@ -12,117 +26,127 @@ import ./rules/steering
 const double_press_ms = 500.0
 const double_press_pixels = 40.0
 
-type Gesture =
-  // A press that isn't yet known to be a click, and the egg that the player saw as they made it.
-  | undecided(place: Place, seen: Egg)
-  | dragging
-  // The press that set a held egg down, which does nothing more.
+type Phase =
+  // A mouse that isn't pressed.
+  | hovering
   | setting_down
+  // `seen` is the egg that the player saw as they pressed.
+  | undecided(seen: Egg)
+  // The click has been made, and the mouse may yet drag on from there.
+  | clicked
+  | dragging
 
-// The pointer that's down on the cave. Any other is ignored.
-data Hold { id: Int, gesture: Gesture }
+// What one pointer is doing on the cave, and the tile that it's over.
+data Gesture { id: Int, tile: Place, phase: Phase }
 
-var hold: Hold? = none
-var pointed_at: Place? = none
+var gesture: Gesture? = none
 
-// Whether the latest press was by a finger that found another already down.
-var is_extra_finger = false
+// Where and when the latest press on anything but the cave's tiles was let go.
+var press_elsewhere: (Point, F64)? = none
 
-// Where and when the latest press on anything but the cave was let go.
-var other_press: (Point, F64)? = none
-
-// The rolls that a click would make. A drag wouldn't make them, so it shows none.
-pub live preview = route_to_pointer() else List<Direction>()
-
-fn route_to_pointer() -> List<Direction>? {
-  if @hold?.gesture is some(:dragging | :setting_down) { return none }
-  click_route(try @pointed_at)
-}
-
-fn click_route(place: Place) -> List<Direction>? {
-  steering.click_route(game.egg, foresight.advice, place)
-}
-
-fn place_under(event: PointerEvent) -> Place {
-  terrain.place_at(at(event.x, event.y) * (shapes.width / event.width))
-}
-
-fn is_second_pointer(event: PointerEvent) -> Bool { @hold is some(hold) and hold.id != event.id }
-
-pub fn note_other_press(event: PointerEvent) {
-  @other_press = (at(event.client_x, event.client_y), event.time_stamp)
-}
-
-// The first half may have closed a dialog or set the egg down, and so uncovered the cave.
-fn ends_double_press(event: PointerEvent) -> Bool {
-  (spot, time) = @other_press else return false
-  distance = (at(event.client_x, event.client_y) - spot).length()
-  event.time_stamp - time <= double_press_ms and distance <= double_press_pixels
-}
-
-// This hears of each press before the cave does, wherever in the window it lands.
-pub fn note_landing(is_alone: Bool) {
-  @is_extra_finger = not is_alone
-
-  // Two fingers together are a pinch, and not a tap or a drag.
-  if @is_extra_finger and @hold?.gesture is some(:undecided(_, _)) { let_go() }
+// The rolls that a click would make, for as long as one may come.
+pub live preview = match @gesture {
+  some(Gesture { tile, phase: :hovering | :undecided(_), .. }) => click_route(tile) else []
+  else => List<Direction>()
 }
 
 pub fn press(event: PointerEvent) {
-  if event.button != 0 or is_second_pointer(event) { return }
+  if event.button != 0 or is_busy_with_another(event) { return }
   if game.scene is :hatched(_) { return game.breathe_fire() }
-  if @is_extra_finger or ends_double_press(event) { return }
+  if joins_a_finger(event) or ends_double_press(event) { return }
+
+  (id, tile) = (event.id, tile_under(event))
   if game.scene == :candling {
-    @hold = Hold { id: event.id, gesture: :setting_down }
-    return game.toggle_candling()
+    @gesture = Gesture { id, tile, phase: :setting_down }
+    game.toggle_candling()
+  } else if event.touch or tile == game.egg.place {
+    @gesture = Gesture { id, tile, phase: :undecided(game.egg) }
+  } else {
+    @gesture = Gesture { id, tile, phase: :clicked }
+    click(tile, game.egg)
   }
-
-  place = place_under(event)
-  @pointed_at = place
-  @hold = Hold { id: event.id, gesture: :undecided(place, game.egg) }
-
-  // A finger may be the start of a pinch. A press on the egg may be the start of a drag, which
-  // doesn't follow the mother.
-  if not event.touch and place != game.egg.place { click() }
-}
-
-// Takes an undecided press for a click, from which the pointer may drag on.
-fn click() {
-  some(Hold { id, gesture: :undecided(place, seen) }) = @hold else return
-  @hold = Hold { id, gesture: :dragging }
-
-  // A key or another tab may have changed things since the press.
-  if game.scene == :cave and game.egg == seen { game.roll_to(place, click_route(place)) }
 }
 
 pub fn move(event: PointerEvent) {
-  if is_second_pointer(event) or (event.touch and @hold is none) { return }
-  place = place_under(event)
-  if @pointed_at == place { return }
-  @pointed_at = place
-  gesture = @hold?.gesture else return
-  if gesture == :setting_down { return }
-
-  // A finger that came down on another tile brings the egg there first, as the mouse would have.
-  if gesture is :undecided(pressed, seen) and pressed != seen.place { click() }
-  @hold = Hold { id: event.id, gesture: :dragging }
-  if game.scene == :cave { game.roll_to(place, steering.drag_route(game.egg, place)) }
+  (id, tile) = (event.id, tile_under(event))
+  if is_busy_with_another(event) or @gesture?.tile == tile { return }
+  match @gesture {
+    none | some(Gesture { phase: :hovering, .. }) => {
+      if not event.touch { @gesture = Gesture { id, tile, phase: :hovering } }
+    }
+    some(Gesture { phase: :setting_down, .. }) => {}
+    some(Gesture { tile: pressed, phase: :undecided(seen), .. }) => {
+      // A finger that came down on another tile brings the egg there first, as a mouse would.
+      if pressed != seen.place { click(pressed, seen) }
+      drag_to(id, tile)
+    }
+    some(Gesture { phase: :clicked | :dragging, .. }) => drag_to(id, tile)
+  }
 }
 
 pub fn lift(event: PointerEvent) {
-  // The page is to hear only of presses on other things.
-  event.stop_propagation()
-  if is_second_pointer(event) { return }
-  if @hold?.gesture == :setting_down { note_other_press(event) }
-  click()
-  let_go()
+  if is_busy_with_another(event) { return }
+  Gesture { tile, phase, .. } = @gesture.take() else return
+  match phase {
+    :undecided(seen) => click(tile, seen)
+    :setting_down => note_press_elsewhere(event)
+    :hovering | :clicked | :dragging => {}
+  }
 }
 
-pub fn release(event: PointerEvent) {
-  if not is_second_pointer(event) { let_go() }
+pub fn abandon(event: PointerEvent) {
+  if not is_busy_with_another(event) { @gesture = none }
 }
 
-fn let_go() {
-  @hold = none
-  @pointed_at = none
+// Two fingers together are a pinch, even if the second lands off the page.
+pub fn listen_for_pinches() {
+  window.on_pointerdown(
+    event => if not event.is_primary and @gesture?.phase is some(:undecided(_)) { @gesture = none },
+    capture: true,
+  )
+}
+
+// The page hears every pointer that's let go, and those on the cave are for `lift` alone.
+pub fn lift_on_page(event: PointerEvent) {
+  target = browser.event_of(event.handle)?.target?.as<Element>()
+  if target?.matches(".stage canvas") != true { note_press_elsewhere(event) }
+}
+
+fn click(tile: Place, seen: Egg) {
+  // A key or another tab may have changed things since the press.
+  if game.scene == :cave and game.egg == seen { game.roll_to(tile, click_route(tile)) }
+}
+
+fn click_route(tile: Place) -> List<Direction>? {
+  steering.click_route(game.egg, foresight.advice, tile)
+}
+
+fn drag_to(id: Int, tile: Place) {
+  @gesture = Gesture { id, tile, phase: :dragging }
+  if game.scene == :cave { game.roll_to(tile, steering.drag_route(game.egg, tile)) }
+}
+
+fn tile_under(event: PointerEvent) -> Place {
+  terrain.place_at(at(event.x, event.y) * (shapes.width / event.width))
+}
+
+// Whether some other pointer is in the middle of a press on the cave.
+fn is_busy_with_another(event: PointerEvent) -> Bool {
+  @gesture is some(gesture) and gesture.phase != :hovering and gesture.id != event.id
+}
+
+// Whether this finger found another already down, anywhere on the screen.
+fn joins_a_finger(event: PointerEvent) -> Bool {
+  browser.event_of(event.handle)?.as<browser.PointerEvent>()?.is_primary == false
+}
+
+// This press may have closed a dialog or set the egg down, and so uncovered the cave.
+fn note_press_elsewhere(event: PointerEvent) {
+  @press_elsewhere = (at(event.client_x, event.client_y), event.time_stamp)
+}
+
+fn ends_double_press(event: PointerEvent) -> Bool {
+  (spot, time) = @press_elsewhere else return false
+  distance = (at(event.client_x, event.client_y) - spot).length()
+  event.time_stamp - time <= double_press_ms and distance <= double_press_pixels
 }

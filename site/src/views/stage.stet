@@ -75,11 +75,8 @@ pub view Stage() {
     on.pointerdown={pointer.press(event)}
     on.pointermove={pointer.move(event)}
     on.pointerup={pointer.lift(event)}
-    on.pointercancel={pointer.release(event)}
-    on.pointerleave={pointer.release(event)}
-    on.mount={
-      window.on_pointerdown(landing => pointer.note_landing(landing.is_primary), capture: true)
-      await animate(element)
-    }
+    on.pointercancel={pointer.abandon(event)}
+    on.pointerleave={pointer.abandon(event)}
+    on.mount={await animate(element)}
   ></canvas>
 }
