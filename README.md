@@ -1,221 +1,243 @@
 # Turning the Dragon Egg
 
-A puzzle on a canvas. Roll an egg between volcanic vents, warm each side while its organ is forming,
-and hatch the dragon that your handling made. Its diary explains how it got that way.
+This is a puzzle for the browser. You roll an egg between volcanic vents, warm each side while its
+organ is forming, and hatch the dragon that your handling made. The egg's mother has three wishes
+for it, and the dragon's diary explains how it got its body.
 
-It's written in Stet, whose pages are experimental, and has been tried only in Chromium.
+## Hatch a first dragon
 
-    stet run --watch    # serves the page, and needs Node 22.15 or later
-    stet test           # the page tests need Chromium
-    stet prove
+You need Stet, and Node 22.15 or later. Run this, and open http://127.0.0.1:8080.
+
+    stet run --watch
+
+1. Press the right arrow. The egg rolls onto a vent, and the page says "Tonight: 3 heat for the left
+   wing."
+2. Press R ten times, to rest there for ten nights.
+3. Click "Hatch the egg". Out comes Obwick the Lopsided, who has one enormous wing, and walks.
+
+To do better, click "Try again from day 3". Each day, press M and roll as the mother says before you
+rest. That dragon grants all three wishes.
 
 ## How to play
 
+An egg hatches after ten days. Each day you roll it a little way, and then it rests for the night.
+
 - **Hold the egg to the lava** (H) to see what's forming. The horns, tail, fire gland, scales and
-  two wings each have one side of the egg, and their own days out of ten.
-- **Roll** up to four times a day, by clicking, dragging or the arrow keys. Each roll is a quarter
-  turn, so the route decides which side lands down. Going back along today's trail returns the
-  rolls.
-  - A click or tap takes a shortest route to its tile, unless the mother has marked that tile.
-  - In a drag, pointing at a tile next to the egg means that one roll, allowed or refused as with
-    the arrow keys. If the pointer is further off, the egg catches up without mixing back and
-    forward: it rolls back to a tile on today's trail, and to any other takes the shortest route
-    that takes back no roll. If there's none, it waits.
-  - A double press that closes a dialog or sets the egg down doesn't also roll it. The cave ignores
-    a press that comes within half a second, and 40 pixels, of where a press on anything else was
-    let go. Quick presses that are all on the cave's tiles all count.
-  - A pinch rolls nothing, and the cave doesn't zoom. A finger moves the egg only once it lifts or
-    leaves its tile. If another lands before that, or is already down, even off the cave, neither
-    moves it. A second finger later in a drag is ignored.
-- **Rest** (R). A vent warms the underside by its number, lava warms a side that faces it by 1, and
-  a geyser gives 3 on alternate nights. With 0 heat an organ is tiny, with 1–3 small, with 4–6
-  full-grown, and with more enormous. Scales are white, green, red or gold instead. The forecast
-  warns when the geyser underneath will sleep, and the diary tells each growth night lost that way.
-  While it's dark, the geysers and the glow under the egg are those of the night that's passing.
+  two wings each have one side of the egg, and their own growth days.
+- **Roll** up to four times a day, by clicking, dragging or the arrow keys, but never into rock or
+  lava. Each roll is a quarter turn, so the route decides which side lands down. Rolling back along
+  a path restores the egg's orientation, and along today's trail it also returns the rolls.
+- **Rest** (R), and the night warms the egg. A vent warms the underside by its number, a geyser
+  warms it by 3 on alternate nights, and lava warms each side that faces it by 1.
+- **An organ takes only the heat on its side during its growth days.** With 0 heat it's tiny, with
+  1–3 small, with 4–6 full-grown, and with more enormous. Scales are white, green, red or gold
+  instead.
+- **Hatch** the egg after the tenth night, when it can no longer roll or rest. The dragon flies if
+  its tail got some heat, and its wings are both enormous, or are both full-grown under horns that
+  aren't enormous. It walks if a wing is tiny, or if one is small and the other enormous. Any other
+  dragon glides.
+- **Grant the wishes.** Each of the six nests has three, and a hint under each tells how to grant
+  it. A nest has a star for each wish that your best dragon from it granted.
+
+### When you need help
+
+- **Undo** (Z) takes back the latest night or roll, until the egg hatches. **Restart** asks first,
+  and gives you a new egg.
+- **The outlook** gives the *best*, which is the most wishes that one dragon from this egg can still
+  grant. Only a night can lower it, since today's rolls can be rolled back. A wish that no way of
+  playing on can grant is dimmed, and names the night that lost it.
+- **Ask the mother** (M) for a route after which a night's rest leaves the best as it is. The cave
+  shows it, and marks its end with the organ that would be underneath. Asking costs no stars.
+- **Back to day 3,** or whichever it is, is offered while the best is under 3. It asks first, and
+  gives you the egg as it was on the last morning when all three wishes could come true together.
+- **Try again from day 3** gives you that morning's egg for any dragon that missed a wish, whether
+  it has just hatched, or comes from your roost or a friend's link.
+
+### The fine points
+
+**Pointing**
+
+- A click or tap takes a shortest route to its tile. On the mother's mark it takes her route, and if
+  that's the egg's own tile, it rolls as you let go. Pointing at a tile previews the click's route.
+- A drag follows the pointer, and not the mother. A tile next to the egg means that one roll, which
+  is allowed or refused as with the arrow keys. From further off, the egg rolls back to a tile on
+  today's trail, and to any other takes the shortest route that takes back no roll, or else waits.
+- A double press that closes a dialog or sets the egg down doesn't also roll it. The cave ignores a
+  press within half a second, and 40 pixels, of where a press on anything else was let go. Quick
+  presses on the cave's tiles all count, and so do those on a Roll button.
+- A pinch rolls nothing, and the cave doesn't zoom. A finger moves the egg only once it lifts or
+  leaves its tile. If another lands before that, or is already down, even off the cave, neither
+  moves it. A second finger later in a drag is ignored.
+
+**Nights and Undo**
+
+- The number of the vent or blowing geyser under the egg is shown beside it. The forecast warns when
+  that geyser will sleep, and the diary tells each growth night that was lost that way.
+- While it's dark, the geysers and the glow under the egg are those of the night that's passing.
   They change at dawn, or at once on Undo. An egg that's rolled in the dark glows by its new tile.
-- **Hatch** it after the tenth night. Until then, Undo (Z) takes back the latest night or roll, one
-  for each press. A roll that you rolled back the same day is already gone, so Undo passes over it.
-  Its button says which it will be: "Undo night" or "Undo roll".
+- Undo takes back one move for each press, and its button says which: "Undo night" or "Undo roll".
+  It passes over a roll that you rolled back the same day.
 
-The number of the vent or blowing geyser under the egg is shown beside it.
+**The outlook and the mother**
 
-Each of the six nests has three wishes to grant. The browser keeps each nest's egg, and a roost of
-your dragons, in which the same handling counts once. A copied link shows a dragon to a friend.
-While any dragon shows, the top names that dragon's nest. "Next nest" leads to the one after it, and
-is offered just when there is one, and you have a star in the dragon's nest.
-If another tab has changed an egg since you saw it, your move or Restart is dropped, with a notice.
-A screen reader finds a "Map of the cave" after the picture, with the column and row of every vent,
-geyser, lava tile and rock. It's there to be read at will, and no move has it read out again.
+- The outlook shows until the egg hatches, and a dragon's page names the night that lost each wish
+  that it missed. If each wish alone can still come true, none is dimmed, even with a best under 3.
+- Her route starts where the egg lies, and may begin by rolling back. Of those that keep the best,
+  she picks the one that gives the organs the most heat tonight, in all. Ties go to the fewest
+  rolls, counting those back, and then by the first roll that differs: north, east, south, west.
+- Asking sets down an egg that's held to the lava, and changes no egg. She can't be asked on
+  hatching day, or when the best is 0.
+- Her advice is renewed at each roll, and each roll that's undone. It goes when the day or the nest
+  changes, or on Restart or Try again.
+- Each answer comes within a second on a desktop computer, and play goes on meanwhile. An earlier
+  egg's answer is never shown as this one's, so the outlook gives way until the new one comes. A
+  wish that's already lost stays dimmed, and she can already be asked.
 
-**The six nests are final,** because eggs, roosts and links hold only moves. A change to a nest's
-tiles, start, growth days or name in links would alter or drop the dragons that people have. New
-nests may be added.
+**Going back and trying again**
 
-## What can still come true
+- Either gives an egg like any other. It's saved, and Undo goes back through its earlier days.
+- Try again appears once its day is known, and takes you to the dragon's own nest. From day 1 it
+  gives a new egg, held to the lava. The roost and the stars stay as they are until that egg
+  hatches. Then it counts as yours, even if its first days were a friend's.
+- A nest holds one egg, so Try again asks before it replaces another. It doesn't ask if that egg has
+  no roll or night yet, or is just the one that you'd get.
 
-A wish is **within reach** if some allowed way of playing on, without taking back a night, hatches a
-dragon that grants it. The **best** is the most wishes that any one such dragon grants. Today's
-rolls can be rolled back, so no roll changes either.
+**Saves, dragons and links**
 
-- **The outlook** gives the best until the egg hatches, as in "2 wishes can still come true." A
-  screen reader hears it only when it changes. A wish that's out of reach is dimmed, and names the
-  night that lost it. So does each wish that a hatchling missed, also from the roost or a link. Each
-  wish alone may be within reach when the best is under 3, and then none is dimmed.
-- **Ask the mother** (M) for today's route from where the egg lies, which may begin by going back
-  along today's trail. Of the routes after which a night's rest leaves the best as it is, she picks
-  the one where the organs take the most heat tonight, in all. Ties go to the fewest rolls, counting
-  those back, and then by the first roll that differs: north, east, south, west. The cave shows the
-  route, and marks its end with the organ that would be underneath.
-  - While her route shows, a click or tap on the marked tile takes it, and pointing there previews
-    it. If that's the egg's own tile, it rolls as you let go. A drag from the egg follows the
-    pointer, and not her.
-  - Asking sets down an egg that's held to the lava. It changes no egg, and costs no stars.
-  - Her advice is renewed at each roll, and each roll that's undone. It goes when the day or the
-    nest changes, or on Restart.
-  - She can't be asked on hatching day, or when the best is 0.
-- **Back to day 3,** or whichever it is, is offered while the best is under 3. That's the last day
-  on whose morning all three wishes could come true together. It asks first. The egg is then as it
-  was that morning, and Undo goes on from there. Like Restart, it's dropped with a notice if another
-  tab has changed the egg.
-- **Try again from day 3,** or whichever it is, is on the page of every dragon that missed a wish,
-  whether it has just hatched, or comes from the roost or a link. The day is chosen as for going
-  back, and the button appears once that's known. It takes you to the dragon's own nest, with the
-  egg as the dragon's was that morning. From day 1 that's a new egg, held to the lava.
-  - From there it's an egg like any other. It's saved, Undo goes back through its earlier days, and
-    the mother waits to be asked. When it hatches, it joins the roost and earns its stars, even if
-    its first days were a friend's. Until then, the roost and the stars are as they were.
-  - A nest holds one egg. So if you're raising another there, it asks before it replaces that one.
-    It doesn't ask if that egg has no roll or night yet, or is just the one that you'd get.
-  - If another tab has changed that nest's egg, it's dropped with a notice, and you see that egg.
+- The browser keeps each nest's egg, and a roost of your dragons, in which the same handling counts
+  once. A copied link shows a dragon to a friend, and saves nothing for them.
+- If another tab has changed an egg since you saw it, your move, Restart, going back or trying again
+  is dropped with a notice, and you see that tab's egg.
+- While a dragon shows, the top names its nest, though "Choose a nest" still marks yours. "Next
+  nest" leads to the one after the dragon's, just when there is one and you have a star in the
+  dragon's nest.
+- **The six nests are final,** because eggs, roosts and links hold only moves. A change to a nest's
+  tiles, start, growth days or name in links would alter or drop the dragons that people have. New
+  nests may be added.
 
-Each answer comes within a second on a desktop computer, and play goes on meanwhile. An answer for
-an earlier egg is never shown as this one's, so the outlook gives way until the new one comes. A
-wish that's already lost stays dimmed, and the mother can already be asked. On a phone of 390 by
-844, either way up, the cave, Rest, the outlook, both buttons and her words are in view together.
-So are all the buttons on a dragon's page.
+**Screens and screen readers**
 
-## The rules that it keeps
+- On a phone of 390 by 844, either way up, the cave, Rest, the outlook, the mother's two buttons and
+  her words are in view together. So are all the buttons on a dragon's page.
+- A screen reader hears the outlook only when it changes. After the picture it finds a "Map of the
+  cave", with the column and row of every vent, geyser, lava tile and rock. No move has that read
+  out again.
+- For someone who asks for less motion, the hatchling is held still in the middle of its flight,
+  glide or walk.
 
-Each of these is proved, apart from what it calls only tested. They share one gap: it's only tested
-that each control acts on the right egg, dragon and day, and that the page shows and saves the
-result. So the proofs don't rule out a press that makes a move you didn't mean.
+### Known limits
 
-- **An organ is shaped only by the heat on its side during its own growth days.** Its heat is
-  exactly that sum, and its grade follows from the figures above. A night adds the tile's heat
-  underneath, 1 on each side that faces lava, and none on top. Rolling warms nothing, and no roll or
-  night changes the cave, the calendar or an earlier night. Reading a nest's map, finding the tile
-  that lies each way, and looking up an organ's side and days are only tested.
-- **Rolling back along the same path restores the egg's orientation** and its place, however long
-  the path is, and wherever nights fall on the way out or back. No rock or lava is ever on the way
-  back. If no night has passed, it's never refused, and it returns the rolls too. The egg never
-  turns into its mirror image. A click on an earlier tile takes a shortest route, or the mother's,
-  which may not be the way back.
-- **Dragging back along today's trail, tile by tile, restores the egg** and returns the rolls. A drag
-  to a tile next to the egg makes that one roll, or none if it's refused. If the egg moves, it ends
-  under the pointer, and loses no roll unless that's on today's trail. Finding the tile under the
-  pointer is only tested, and so is that the egg does catch up from further off, and by which route.
-- **The hatchling flies, glides or walks according to its body.** It flies exactly when its tail got
-  some heat and its wings are both enormous, or are both full-grown under horns that aren't
-  enormous. It walks exactly when a wing is tiny, or one is small and the other enormous. Otherwise
-  it glides. That it then does so on the canvas is only tested.
-- **A roll is refused just when** rock or lava is in the way, ten nights have passed, or today's
-  trail has four rolls and this one doesn't go back along it. So the egg is never in lava or rock.
-  Finding the route to a clicked tile is only tested.
-- **The diary's account of an organ is true and complete.** It has every night that warmed that side
-  and no other, as too early, in time or too late, and the heat that came in time adds up to the
-  organ's. Each night's heat is put down to the vent, geyser or lava that the side really lay on or
-  faced. It lists exactly the growth nights on which that side lay on a sleeping geyser. The fault
-  that a hatchling blames is one that it has. Putting these into words, in order, is only tested,
-  and so are the night-by-night entries.
-- **Following a wish's hint grants the wish.** That's proved of the figures that the hint is written
-  from. Its wording is only tested, and so is that one egg can follow all three hints in each nest.
-- **An egg's saved moves replay to the same egg.** That holds for a new egg, and every roll and
-  night keeps it so. Putting the moves in the browser's storage or a link, and reading them out, are
-  only tested.
-- **Undo takes back what its button says.** Dropping an egg's last move takes back exactly one night
-  if that move is called a night, and one roll if it's called a roll. That the day gets its roll
-  back is only tested.
-- **An outlook is never wrong.** For an egg as it is in the morning, some way of playing on grants
-  exactly the best, and none grants more. A wish is called out of reach just when no way grants it.
-  No roll changes what can hatch, and no night adds to it. That's proved of the real rules, for any
-  number of moves. Picking out the night that lost a wish is only tested.
-- **The mother is never wrong.** Until hatching day she has a route, the rules allow it, and a
-  night's rest at its end leaves the best as it is. On hatching day the best is what the dragon
-  grants, so doing as she says each day grants exactly the best. No other route that keeps the best
-  gives more heat tonight. How she breaks ties, and her words and marks, are only tested.
-- **Clicking the mother's mark and then resting never lowers the outlook,** since the click takes
-  her route. Telling a click from a drag, and handing it the route that shows, are only tested.
-- **Going back and trying again keep the past.** An egg that's taken back to a morning has exactly
-  the rolls and nights from before it, and none of that day's.
-- **The day to go back to, or to try again from, still has all three wishes.** One dragon could
-  grant them all that morning, and none could the next. Collecting each morning's outlook in order,
-  and that a day is named whenever there is one, are only tested.
-- **The picture of a rolling egg starts from the right orientation:** the one that the rolls still
-  to be shown will turn into the real egg's. Queueing those rolls, and placing and painting the
-  shell, are only tested.
-- **No egg is thrown away without a yes, unless it hatches.** Restart and going back wait for a yes.
-  So does trying again, unless the nest's egg has no roll or night, or is the one that you'd get.
-  Hatching hands a dragon to the roost before it clears the nest. The proof covers the order of
-  those steps, and that an egg is otherwise saved only by a roll, a night, Undo or choosing a nest.
-  It's only tested that no other control, such as asking the mother, sets off one of those four.
-- **Only hatching adds to the roost.** Trying again adds no dragon, and opening a friend's link
-  saves no egg or dragon. This rule and the one before rest on Stet's experimental model of a page.
-- **A save replaces an egg just when it's the one that the player saw,** and leaves the other nests
-  and the roost alone. Adding a dragon keeps every other dragon and egg. Remembering which egg was
-  seen, and reading the saved one to compare it with, are only tested.
+- If the browser can't save, the page says so and plays on, and a reload goes back to the last save
+  that worked. Once you dismiss that notice, saves can fail without another. If another tab saves
+  meanwhile, this one saves nothing more until it's reloaded, so a new dragon can be lost.
+- A damaged save is dropped without a word. Its text is kept under `dragon-egg.unread`, but a player
+  can't get it back. A saved egg that breaks the rules is silently replaced by a new one.
+- A friend's dragon doesn't survive a reload, so its link has to be opened again.
+- A click on a tile of today's trail may go round, and not back. A tap gets no preview of that.
+- The top of the egg can be drawn over the tile to its north, and a press there rolls it north.
+- In high-contrast mode, the calendar shows neither the growth days nor today's mark.
+- A large roost is slow to open. It took a second for 100 dragons, and 11 seconds for 1,000.
 
-None of this says that the browser managed to save. If it couldn't, the page says so and plays on,
-and a reload goes back to the last save that worked. Once you dismiss that notice, saves can go on
-failing without another. If another tab saves in the meantime, this one saves nothing more until
-it's reloaded.
+## What is proved
 
-These are checked as the page runs:
+`stet prove` shows that everything in this list holds for every input. No proof says which egg a
+control acts on, or what the page then shows. So they don't rule out a press that makes a move you
+didn't mean, or a save that fails.
 
-- A map has the right size, known tiles and an egg on open floor, or the page panics.
-- A nest has three wishes, and outlooks are asked only of one cave's mornings, or the search panics.
-- A saved egg or a link is replayed through the rules. An egg that breaks them is replaced by a new
-  one, and such a link is refused.
+- **Heat.** A night adds the tile's heat underneath, 1 on each side that faces lava, and none on
+  top. An organ's heat is exactly the sum on its side during its growth days, and gives its grade.
+  Rolling warms nothing, and no move changes the cave, the calendar or an earlier night.
+- **Rolling.** A roll is refused just when rock or lava is in the way, ten nights have passed, or
+  today's trail has four rolls and this one doesn't go back along it. So the egg is never in rock or
+  lava. It never turns into its mirror image.
+- **Rolling back.** Going back along a path of any length restores the egg's orientation and place,
+  wherever the nights fall, and meets no rock or lava. If no night has passed, it's never refused,
+  and it returns the rolls.
+- **Dragging.** A drag to the next tile makes that one roll, or none if it's refused, so dragging
+  back tile by tile restores the egg and its rolls. If the egg moves, it ends under the pointer, and
+  loses no roll unless the pointer is on today's trail.
+- **The dragon.** It flies, glides or walks exactly as above, and any fault that it blames is one
+  that it has. A body that meets the figures in a wish's hint grants that wish.
+- **The diary.** An organ's account has every night that warmed its side and no other, as too early,
+  in time or too late, and each with its true source. The heat that came in time adds up to the
+  organ's. It lists exactly the growth nights that were spent on a sleeping geyser.
+- **The outlook.** For an egg as it is in the morning, some way of playing on grants exactly the
+  best, and none grants more, however many moves it takes. A wish is called out of reach just when
+  no way grants it. No roll changes what can hatch, and no night adds to it.
+- **The mother.** Until hatching day she has a route that the rules allow and that keeps the best,
+  and no other such route gives more heat tonight. Doing as she says each day grants exactly the
+  best. Clicking her mark takes her route, so resting there never lowers the outlook.
+- **Undo and going back.** Dropping an egg's last move takes back exactly one night or one roll,
+  whichever that move is called. An egg that's taken back to a morning has exactly the moves from
+  before it. On the morning that's offered, one dragon could grant all three wishes, and on the next
+  none could.
+- **Saving.** An egg's saved moves replay to the same egg. A save replaces an egg just when it's the
+  one that the player saw, and leaves the other nests and the roost alone. Adding a dragon keeps
+  every other dragon and egg.
+- **Keeping your egg.** Restart, going back and trying again throw an egg away only after a yes,
+  except where Try again needn't ask. Hatching puts the dragon in the roost before it clears the
+  nest, and nothing else adds to the roost. Otherwise an egg is saved only by a roll, a night, Undo
+  or choosing a nest, and never by opening a link. This rests on Stet's experimental model of a
+  page.
+- **The picture.** A rolling egg is drawn from the orientation that the rolls still to be shown will
+  turn into the real egg's.
 
-These are only tested, besides those named above:
+## What is only tested
 
-- Whole games in random caves, against a plain model of "How to play" (rules/model.tests).
-- The mother's choice of route, ties included, against a plain model that tries every move on the
-  last two days (rules/guidance.tests).
-- That the six nests haven't changed in any tile, start, growth day or name, and that a sample of
-  old links from each gives the same dragons, with the same names (rules/final.tests).
-- That the help and each nest's advice agree with the rules. The tests try out what each sentence
-  says, and compare every word, so they fail if either changes alone (views/help.tests and
-  rules/advice.tests).
-- That a double press or a pinch moves nothing, and so that Cancel leaves the egg as it was with one
-  press or two (pointer.tests). Fingers are Chromium's simulated ones, and not a real phone's.
-- The page: its controls, Undo, the calendar and forecast, stars, saving, two tabs at once, and
-  its fit in windows from 320 pixels across or high.
-- That no earlier egg's answer or other dragon's day shows, and that the outlook is announced only
-  when it changes. That's read from the markup, and not with a real screen reader.
-- That each nest's cave can be drawn from the map that a screen reader gets. That's read from the
-  markup, and hasn't been tried with a real screen reader.
-- The drawings, at a few pixels each, and otherwise by eye. The pixels follow a rolling egg along
-  one winding route, Geyser Field through two nights, and one flyer, one glider and one walker for
-  several seconds.
+`stet test`, which needs Chromium, tries everything in this list on examples. None of it is proved.
 
-No proof says that the mother answers in time. That was measured by hand: in Chromium, the slowest
-answer for 40 random games in each nest took under 0.1 seconds. She works in a worker, or on the
-page itself if that can't be loaded.
+- **Heat.** Tests cover reading a nest's map, finding the tile that lies each way, and looking up an
+  organ's side and days. They also play whole games in random caves against a plain model of "How
+  to play" (rules/model.tests).
+- **Pointing.** Tests cover finding the tile under the pointer, telling a click from a drag, the
+  route that a click is given, and whether and how the egg catches up with a drag. They check that a
+  double press, even on Cancel, or a pinch moves nothing (pointer.tests).
+- **The dragon and the diary.** Tests cover the wording and order of the diary, its night-by-night
+  entries, the wording of the hints, and that one egg can follow all three hints in each nest.
+- **The outlook and the mother.** Tests cover which night lost a wish, her words and marks, and that
+  no earlier egg's answer or other dragon's day shows. Her choice of route, ties included, is
+  compared with a plain model that tries every move on the last two days (rules/guidance.tests).
+- **Undo and going back.** Tests check that the day gets its roll back, that each morning's outlook
+  is collected in order, and that a day is offered whenever there is one.
+- **Saving.** Tests cover writing and reading the browser's storage and links, remembering which egg
+  was seen, and two tabs at once. They check that the six nests haven't changed, and that a sample
+  of old links gives the same dragons with the same names (rules/final.tests).
+- **The page.** Tests check that each control acts on the right egg, dragon and day, that none sets
+  off another move, and that the page shows and saves the result. They cover the calendar, the
+  forecast, the stars, what a screen reader is given, and windows from 320 pixels across or high.
+- **The help.** Tests try out each sentence of the help and of each nest's advice, and compare every
+  word, so they fail if the words or the rules change alone (views/help.tests, rules/advice.tests).
+- **The picture.** Tests look at a few pixels of each drawing. They follow a rolling egg along one
+  route, Geyser Field through two nights, and a flyer, a glider and a walker for several seconds.
 
-For someone who asks for less motion, the hatchling is held still in the middle of its flight, glide
-or walk. Nobody has listened to the sounds.
+### Other checks, and what has none
+
+- Some things are checked as the page runs. It panics unless a map has the right size, known tiles
+  and an egg on open floor, a nest has three wishes, and outlooks are asked only of one cave's
+  mornings. Every saved egg and link is replayed, and a link that breaks the rules is refused.
+- The mother's speed was measured by hand. Her slowest answer in 40 random games in each nest took
+  under 0.1 seconds. She works in a worker, or on the page itself if that can't be loaded.
+- Stet's pages are experimental, and this one has been tried only in Chromium, with simulated
+  fingers and no real screen reader. The rest of the drawing was judged by eye, and nobody has
+  listened to the sounds.
 
 ## The code
 
 In site/src, rules/ has the rules and art/ has the drawing, and neither has any state. game.stet
 holds the egg, motion.stet what the picture is in the middle of, foresight.stet the mother's
-answers, and saved.stet what's kept. views/ has the markup. pointer.stet tells a click from a drag,
-a pinch or a double press, and rules/steering.stet says which rolls a click or a drag means.
+answers, and saved.stet what's kept. pointer.stet follows each press, and views/ has the markup.
 
-In rules/, search.stet finds whether some wishes can be granted together, outlook.stet makes an
-outlook of that, and guidance.stet picks her route. reach.stet says what they have to mean. It holds
-only definitions and proofs, as do retracing.stet and the files that end in _proofs.
+In rules/, egg.stet rolls and rests the egg, routing.stet finds today's routes, and steering.stet
+says which one a click or a drag means. search.stet finds whether some wishes can be granted
+together, outlook.stet makes an outlook of that, and guidance.stet picks the mother's route.
+moves.stet and reach.stet say what those have to mean. They hold only definitions and proofs, as do
+retracing.stet and the files that end in _proofs.
 
-It uses Stet's look, icons, dialog, toasts, tooltips, shortcuts and extra/data_table. It leaves
-extra/undo, whose history is held in memory: Undo here replays the saved moves but the last, so it
-still works after a reload.
+The tests of x.stet are in x.tests. Going back, trying again and the page's layout have test files
+of their own, beside game.tests. The page tests share the helpers in player.tests, and any test may
+take its eggs from rules/sample_eggs.tests. A handling is written with N, E, S and W for rolls and a
+dash for a night, so Obwick's is `E----------`.
+
+The page uses Stet's look, icons, dialog, toasts, tooltips, shortcuts and extra/data_table. It
+leaves extra/undo, whose history is held in memory. Undo here replays the saved moves but the last,
+so it still works after a reload.

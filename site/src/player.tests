@@ -147,6 +147,14 @@ pub fn her_words(tab: BrowserTab) -> Text {
   text_of(tab, ".words")
 }
 
+// Asks the mother, and makes each roll that she names.
+pub fn obey_mother(tab: BrowserTab) {
+  tab.press("m")
+  for word in her_words(tab).replace(",", "").words() {
+    if word is "north" | "east" | "south" | "west" { tab.click("Roll {word}") }
+  }
+}
+
 pub fn day_and_rolls(tab: BrowserTab) -> Text { text_of(tab, ".panel > header > *") }
 
 // Each wish that's out of reach, and the night that lost it.

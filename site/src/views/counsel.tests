@@ -1,8 +1,8 @@
 // Asking the mother, on the page. rules/guidance.tests tries the routes that she picks.
 import test_tabs { BrowserTab, css }
 import ../player {
-  Save, her_words, nest_named, open_page, open_with_advice, open_with_outlook, open_with_save,
-  picture, play, read_save, text_of,
+  Save, her_words, nest_named, obey_mother, open_page, open_with_advice, open_with_outlook,
+  open_with_save, picture, play, read_save, text_of,
 }
 
 with test_tabs
@@ -116,11 +116,7 @@ test "a player who does as her words say earns all three stars" {
   set_time_limit(120s)
   tab = open_with_outlook("", nest: "caldera")
   for _ in 0..10 {
-    tab.press("m")
-    for word in her_words(tab).replace(",", "").words() {
-      if word is "north" | "east" | "south" | "west" { tab.click("Roll {word}") }
-    }
-
+    obey_mother(tab)
     tab.click("Rest for the night")
   }
 
